@@ -1,0 +1,45 @@
+// The sites and the reservations, and the rules about which party may go where.
+import time
+
+// A date, as a number of days. A night has the number of the day on which it begins.
+pub type Day = time.DayNumber
+
+// Sites and vehicles are measured in the same unit, whichever that is.
+pub type Hundredths = Decimal(2)
+pub type Length = Hundredths where it >= 0, "can't be negative"
+
+pub data Site { name: Text, max_length: Length, hookups: List<Text> }
+
+// The party sleeps on the site from the night of `arrive` until the morning of `depart`.
+pub data Reservation {
+  id: Text,
+  guest: Text,
+  site: Size,  // This is a position in the list of sites.
+  arrive: Day,
+  depart: Day,
+  vehicle_length: Length,
+  hookups: List<Text>,
+  is_guaranteed: Bool,
+} where arrive < depart
+
+pub data Campground { sites: List<Site>, reservations: List<Reservation>, today: Day }
+
+pub fn Site.is_long_enough(self, party: Reservation) -> Bool { party.vehicle_length <= @max_length }
+
+pub fn Site.missing_hookups(self, party: Reservation) -> List<Text> {
+  party.hookups.filter(hookup => not @hookups.has(hookup))
+}
+
+pub spec fn is_suitable(site: Site, party: Reservation) -> Bool {
+  party.vehicle_length <= site.max_length
+    and every hookup in party.hookups { site.hookups.has(hookup) }
+}
+
+pub fn Site.suits(self, party: Reservation) -> Bool {
+  claim result == is_suitable(self, party)
+
+  @is_long_enough(party) and @missing_hookups(party).is_empty()
+}
+
+// A party that's due today may have checked in already, so it counts as having arrived.
+pub fn Reservation.may_move(self, today: Day) -> Bool { not @is_guaranteed and @arrive > today }
