@@ -20,3 +20,11 @@ pub fn stay(site: Size, arrive: Day, depart: Day) -> Reservation {
 pub fn guaranteed(site: Size, arrive: Day, depart: Day) -> Reservation {
   Reservation { ..stay(site, arrive, depart), is_guaranteed: true }
 }
+
+// A generated campground is small and busy, so that its bookings are often next to each other.
+pub type SmallSite = Int where 0 <= it <= 3
+pub type SmallDay = Int where 0 <= it <= 14
+pub type Nights = Int where 1 <= it <= 4
+pub data Booking { site: SmallSite, arrive: SmallDay, nights: Nights }
+
+pub fn Booking.reservation(self) -> Reservation { stay(@site, @arrive, @arrive + @nights) }

@@ -1,0 +1,77 @@
+// What a list of reservations means night by night: double bookings and one-night gaps.
+import ./campground { Day, Reservation }
+
+pub data Gap { site: Size, night: Int }
+
+// Two reservations that have a night on a site in common, by their positions in the list.
+pub data Clash { first: Size, second: Size }
+
+pub spec fn occupies(party: Reservation, site: Int, night: Int) -> Bool {
+  party.site == site and party.arrive <= night < party.depart
+}
+
+pub spec fn is_booked(reservations: [Reservation], site: Int, night: Int) -> Bool {
+  any party in reservations { occupies(party, site, night) }
+}
+
+// A gap is an empty night, tonight or later, between two nights on which the site is booked.
+pub spec fn is_gap(reservations: [Reservation], today: Day, gap: Gap) -> Bool {
+  gap.night >= today
+    and is_booked(reservations, gap.site, gap.night - 1)
+    and not is_booked(reservations, gap.site, gap.night)
+    and is_booked(reservations, gap.site, gap.night + 1)
+}
+
+pub spec fn is_never_double_booked(reservations: [Reservation]) -> Bool {
+  every second in 0..reservations.size {
+    every first in 0..second {
+      every night: Int {
+        not (occupies(reservations[first], reservations[first].site, night)
+          and occupies(reservations[second], reservations[first].site, night))
+      }
+    }
+  }
+}
+
+fn dates_overlap(one: Reservation, other: Reservation) -> Bool {
+  one.arrive < other.depart and other.arrive < one.depart
+}
+
+// Returns a clash for each reservation that shares a night with one that's listed before it.
+pub fn clashes(reservations: [Reservation]) -> List<Clash> {
+  claim if result.is_empty() { is_never_double_booked(reservations) }
+
+  var found = List<Clash>(), seen_by_site = Map<Size, List<Size>>()
+  for second, party in reservations {
+    invariant every at in 0..second {
+      seen_by_site.get(reservations[at].site) is some(seen) and seen.has(at)
+    }
+
+    invariant if found.is_empty() { is_never_double_booked(reservations[..second]) }
+
+    edit neighbors = seen_by_site.get_or_insert(party.site, [])
+    if neighbors.first_where(at => dates_overlap(reservations[at], party)) is some(first) {
+      found.push(Clash { first, second })
+    }
+
+    neighbors.push(second)
+  }
+
+  found
+}
+
+pub fn gaps(reservations: [Reservation], today: Day) -> Set<Gap> {
+  proved require is_never_double_booked(reservations)
+  claim every gap: Gap { result.has(gap) == is_gap(reservations, today, gap) }
+
+  arrivals = Set.of(reservations.map(party => (party.site, Int(party.arrive))))
+  Set.of(
+    reservations
+      .filter(party => {
+        party.depart >= today
+          and not arrivals.has((party.site, Int(party.depart)))
+          and arrivals.has((party.site, party.depart + 1))
+      })
+      .map(party => Gap { site: party.site, night: party.depart })
+  )
+}

@@ -1,0 +1,33 @@
+// The spec's rules, worked out slowly and night by night, for tests to compare the program with.
+import ./campground { Reservation }
+
+fn parties_on(reservations: [Reservation], site: Int, night: Int) -> Int {
+  reservations.count(party => party.site == site and party.arrive <= night < party.depart)
+}
+
+pub fn is_double_booked(reservations: [Reservation]) -> Bool {
+  for party in reservations {
+    for night in party.arrive..party.depart {
+      if parties_on(reservations, party.site, night) > 1 { return true }
+    }
+  }
+
+  false
+}
+
+// Returns the site and the night of each gap, in order.
+pub fn gaps(reservations: [Reservation], today: Int) -> List<(Int, Int)> {
+  last_site = reservations.map(party => party.site).max() else return []
+  last_day = reservations.map(party => party.depart).max() else return []
+  var found = List<(Int, Int)>()
+  for site in 0..=last_site {
+    for night in today..last_day {
+      if [night - 1, night, night + 1].map(day => parties_on(reservations, site, day))
+          == [1, 0, 1] {
+        found.push((site, night))
+      }
+    }
+  }
+
+  found
+}
