@@ -1,0 +1,33 @@
+// Puts the outcome into words for the manager.
+import time
+import unicode
+import ./calendar { Gap }
+import ./campground { Campground, Day }
+
+fn date_text(day: Int) -> Text { "{time.Date.from_day_number(Day(day))}" }
+
+fn count_of_gaps(count: Int) -> Text { count.with_noun("one-night gap", "one-night gaps") }
+
+// Returns a table under a title, or nothing if it has no rows.
+fn section(title: Str, take headings: List<Text>, take rows: List<List<Text>>) -> Text {
+  if rows.is_empty() { return "" }
+  var text = "\n{title} ({rows.size}):\n"
+  rows.insert(0, headings)
+  for line in unicode.format_table(rows, []).lines() { text.add("  {line}\n") }
+  text
+}
+
+fn gap_section(title: Str, ground: Campground, gaps: Set<Gap>) -> Text {
+  in_order = gaps.keys().sorted_by(gap => (gap.night, gap.site))
+  rows: List<List<Text>> = in_order.map(gap => [date_text(gap.night), ground.sites[gap.site].name])
+  section(title, ["Night", "Site"], rows)
+}
+
+pub fn without_plan(ground: Campground, gaps: Set<Gap>) -> Text {
+  if gaps.is_empty() {
+    return "There are no one-night gaps, so the bookings stay as they are.\n"
+  }
+
+  "No plan was found that leaves fewer than {count_of_gaps(gaps.size)}, so the bookings stay as they are.\n"
+    + gap_section("Gaps that remain", ground, gaps)
+}
