@@ -1,0 +1,47 @@
+import ./campground { Site }
+import ./samples { guaranteed, plain_site, stay }
+
+// Returns a campground of three sites, of which the last is for tents, on day 10.
+fn ground_with(take reservations: List<Reservation>) -> Campground {
+  sites: List<Site> = [plain_site("A"), plain_site("B"), Site { ..plain_site("C"), max_length: 0 }]
+  Campground { sites, reservations, today: 10 }
+}
+
+test "a plan that closes a gap is offered" {
+  ground = ground_with([stay(0, 11, 13), stay(0, 14, 16), stay(0, 17, 19)])
+  plan = offer(ground, [1, 0, 0]) else panic("that closes a gap")
+  expect plan.moved == [0]
+  expect plan.reservations.map(party => party.site) == [1, 0, 0]
+  expect plan.closed.keys() == [Gap { site: 0, night: 13 }]
+  expect plan.created.is_empty()
+  expect plan.remaining.keys() == [Gap { site: 0, night: 16 }]
+}
+
+test "a plan that creates as many gaps as it closes isn't offered" {
+  ground = ground_with([stay(0, 11, 13), stay(0, 14, 16), stay(1, 17, 19)])
+  expect offer(ground, [0, 1, 1]) is none
+  expect offer(ground, [0, 0, 1]) is none
+  expect offer(ground, [0, 0, 0]) is none
+}
+
+test "a plan may create a gap if it closes two" {
+  ground = ground_with([stay(0, 11, 13), stay(0, 14, 16), stay(0, 17, 19), stay(1, 17, 20)])
+  plan = offer(ground, [0, 1, 0, 1]) else panic("that leaves one gap of two")
+  expect plan.closed.size == 2 and plan.created.keys() == [Gap { site: 1, night: 16 }]
+}
+
+test "a proposal that would harm a guest is refused, though it closes a gap" {
+  ground = ground_with([
+    stay(0, 10, 13),
+    Reservation { ..stay(0, 14, 16), vehicle_length: 20 },
+    guaranteed(0, 17, 19),
+    stay(1, 15, 16),
+  ])
+
+  expect offer(ground, [2, 0, 0, 1]) fails :fixed_party_moved
+  expect offer(ground, [0, 0, 2, 1]) fails :fixed_party_moved
+  expect offer(ground, [0, 2, 0, 1]) fails :unsuitable_site
+  expect offer(ground, [0, 3, 0, 1]) fails :unsuitable_site
+  expect offer(ground, [0, 1, 0, 1]) fails :double_booking
+  expect offer(ground, [0, 1, 0, 2]) is not none
+}
