@@ -31,3 +31,14 @@ pub fn gaps(reservations: [Reservation], today: Int) -> List<(Int, Int)> {
 
   found
 }
+
+// Returns every way to give each of the parties a site.
+pub fn all_placements(party_count: Int, site_count: Size) -> List<List<Size>> {
+  if party_count == 0 { return [[]] }
+  var all = List<List<Size>>()
+  for others in all_placements(party_count - 1, site_count) {
+    for site in 0..site_count { all.push(others + [site]) }
+  }
+
+  all
+}
