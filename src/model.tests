@@ -1,5 +1,5 @@
 // The spec's rules, worked out slowly and night by night, for tests to compare the program with.
-import ./campground { Reservation }
+import ./campground { Campground, Reservation }
 
 fn parties_on(reservations: [Reservation], site: Int, night: Int) -> Int {
   reservations.count(party => party.site == site and party.arrive <= night < party.depart)
@@ -41,4 +41,20 @@ pub fn all_placements(party_count: Int, site_count: Size) -> List<List<Size>> {
   }
 
   all
+}
+
+pub fn placed(ground: Campground, placement: [Size]) -> List<Reservation> {
+  List.filled_by(placement.size, at => Reservation {
+    ..ground.reservations[at],
+    site: placement[at],
+  })
+}
+
+pub fn move_count(ground: Campground, placement: [Size]) -> Int {
+  var count = 0
+  for at, party in ground.reservations {
+    if placement[at] != party.site { count += 1 }
+  }
+
+  count
 }

@@ -1,5 +1,6 @@
 // Short ways for tests to make sites and reservations.
 import ./campground { Day, Reservation, Site }
+import ./model
 
 pub fn plain_site(name: Str) -> Site { Site { name, max_length: 30, hookups: [] } }
 
@@ -28,3 +29,13 @@ pub type Nights = Int where 1 <= it <= 4
 pub data Booking { site: SmallSite, arrive: SmallDay, nights: Nights }
 
 pub fn Booking.reservation(self) -> Reservation { stay(@site, @arrive, @arrive + @nights) }
+
+// Returns the requests that a campground would accept, in this order.
+pub fn first_come(requests: [Reservation]) -> List<Reservation> {
+  var accepted = List<Reservation>()
+  for request in requests {
+    if not model.is_double_booked(accepted + [request]) { accepted.push(request) }
+  }
+
+  accepted
+}

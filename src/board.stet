@@ -1,0 +1,121 @@
+// The search's working copy of the bookings, which it improves a few sites at a time.
+import ./arrange { Lane, max_lanes }
+import ./campground { Campground, Length, Reservation }
+
+// The nights from `from` up to, but not including, `to`.
+pub data Window { from: Int, to: Int }
+
+pub const all_dates = Window { from: -1 << 32, to: 1 << 32 }
+
+// A party is a position in the campground's reservations.
+pub type Board {
+  pub readonly ground: read Campground,
+  pub readonly placement: List<Size>,  // The site that each party is on now.
+  parties_on: List<List<Size>>,        // Each site's parties, in order of arrival.
+  // Parties that need the same things share a row of `suitable`, which has an entry for each site.
+  needs_of: List<Size>,
+  suitable: List<List<Bool>>,
+}
+
+pub fn Board.new(ground: read Campground) -> Board {
+  var parties_on = List.filled(ground.sites.size, List<Size>())
+  var rows = Map<(Length, List<Text>), Size>()
+  var needs_of = List<Size>()
+  var suitable = List<List<Bool>>()
+  for party, booking in ground.reservations {
+    parties_on[booking.site].push(party)
+    row = rows.get_or_insert((booking.vehicle_length, booking.hookups), suitable.size)
+    if row == suitable.size { suitable.push(ground.sites.map(site => site.suits(booking))) }
+    needs_of.push(row)
+  }
+
+  for edit parties in parties_on { parties.sort_by(party => ground.reservations[party].arrive) }
+  placement = ground.reservations.map(booking => booking.site)
+  Board { ground, placement, parties_on, needs_of, suitable }
+}
+
+pub fn Board.booking(self, party: Size) -> read Reservation { @ground.reservations[party] }
+
+pub fn Board.is_moved(self, party: Size) -> Bool { @placement[party] != @booking(party).site }
+
+pub fn Board.may_put(self, party: Size, site: Size) -> Bool {
+  if not @booking(party).may_move(@ground.today) { return site == @booking(party).site }
+  @suitable[@needs_of[party]][site]
+}
+
+// Returns where the parties that have a night in the window start and end in the site's list.
+fn Board.span(self, site: Size, window: Window) -> (Size, Size) {
+  parties = @parties_on[site]
+  (
+    parties.partition_point(party => @booking(party).depart <= window.from),
+    parties.partition_point(party => @booking(party).arrive < window.to),
+  )
+}
+
+// Returns the parties that have a night on the site in the window.
+pub fn Board.occupants(self, site: Size, window: Window) -> [Size] {
+  (start, end) = @span(site, window)
+  @parties_on[site][start..end]
+}
+
+pub fn Board.has_gap_between(self, earlier: Size, later: Size) -> Bool {
+  night = @booking(earlier).depart
+  night >= @ground.today and @booking(later).arrive == night + 1
+}
+
+fn Board.cost(self, parties: [Size], gap_cost: Size) -> Int {
+  var cost = 0
+  for at, party in parties {
+    if @is_moved(party) { cost += 1 }
+    if at > 0 and @has_gap_between(parties[at - 1], party) { cost += gap_cost }
+  }
+
+  cost
+}
+
+fn Board.as_stay(self, party: Size, sites: [Size], window: Window) -> arrange.Stay {
+  booking = @booking(party)
+  is_inside = window.from <= booking.arrive and booking.depart <= window.to
+  var allowed = [false; max_lanes], booked: Lane? = none
+  for lane, site in sites {
+    allowed[lane] = if is_inside { @may_put(party, site) } else { site == @placement[party] }
+    if site == booking.site { booked = Lane(lane) }
+  }
+
+  arrange.Stay { arrive: booking.arrive, depart: booking.depart, allowed, booked }
+}
+
+// Gives the parties that are on these sites, and wholly inside the window, their cheapest
+// arrangement. Returns true if that's cheaper than the one that they had, and not just as cheap.
+pub fn Board.rearrange(edit self, sites: [Size], window: Window, gap_cost: Size) -> ignorable Bool {
+  require sites.size <= max_lanes
+
+  // A party that's one night outside the window can still be on the far side of a gap.
+  surroundings = Window { from: window.from - 2, to: window.to + 2 }
+  var parties = List<Size>(), old_cost = 0
+  for site in sites {
+    occupants = @occupants(site, surroundings)
+    parties.extend(occupants)
+    old_cost += @cost(occupants, gap_cost)
+  }
+
+  parties.sort_by(party => @booking(party).arrive)
+  stays = parties.map(party => @as_stay(party, sites, window))
+  lanes = arrange.cheapest(stays, @ground.today, gap_cost)
+    else panic("the parties fit where they are now")
+  for at, party in parties { @placement[party] = sites[lanes[at]] }
+
+  var new_cost = 0
+  for site in sites {
+    occupants = parties.filter(party => @placement[party] == site)
+    new_cost += @cost(occupants, gap_cost)
+    (start, end) = @span(site, surroundings)
+    edit all = @parties_on[site]
+    later = all.split_off(end)
+    all.truncate(start)
+    all.extend(occupants)
+    all.extend(later)
+  }
+
+  new_cost < old_cost
+}

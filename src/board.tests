@@ -1,0 +1,56 @@
+import ./model
+import ./samples { Booking, Nights, SmallDay, guaranteed, plain_site, stay }
+
+fn ground_with(take reservations: List<Reservation>) -> Campground {
+  Campground { sites: ["A", "B", "C", "D"].map(name => plain_site(name)), reservations, today: 0 }
+}
+
+test "a party moves only among the chosen sites, and only from inside the window" {
+  ground = ground_with([guaranteed(0, 1, 3), stay(0, 4, 6)])
+  var board = Board(ground)
+  expect not board.rearrange([0, 2], Window { from: 4, to: 5 }, 2)
+  expect not board.rearrange([1, 2], all_dates, 2)
+  expect board.placement == [0, 0]
+
+  expect board.rearrange([0, 2], Window { from: 4, to: 6 }, 2)
+  expect board.placement == [0, 2]
+  expect board.occupants(0, all_dates) == [0] and board.occupants(2, all_dates) == [1]
+}
+
+test "a gap that would open just outside the window is counted" {
+  ground = ground_with([stay(0, 1, 3), stay(0, 4, 6), stay(1, 7, 9), stay(2, 1, 3)])
+  var board = Board(ground)
+  expect not board.rearrange([0, 1, 2], Window { from: 4, to: 6 }, 2)
+  expect board.placement == [0, 0, 1, 2]
+}
+
+test "a party isn't put on a site that doesn't suit it" {
+  var ground =
+    ground_with([guaranteed(0, 1, 3), Reservation { ..stay(0, 4, 6), hookups: ["water"] }])
+  for site in [0, 3] { ground.sites[site].hookups = ["water"] }
+  var board = Board(ground)
+  expect board.rearrange([0, 1, 2, 3], all_dates, 2)
+  expect board.placement == [0, 3]
+}
+
+data Step { sites: List<samples.SmallSite>, from: SmallDay, nights: SmallDay }
+
+test "no step double-books a site or adds to the cost" (
+  bookings: [Booking; 12],
+  steps: List<Step>,
+  gap_cost: Nights,
+) {
+  ground = ground_with(samples.first_come(bookings.map(booking => booking.reservation())))
+  var board = Board(ground), cost = gap_cost * model.gaps(ground.reservations, 0).size
+  for step in steps {
+    window = Window { from: step.from, to: step.from + step.nights }
+    sites = Set.of(step.sites.map(site => Size(site))).keys()
+    is_cheaper = board.rearrange(sites, window, gap_cost)
+
+    placed = model.placed(ground, board.placement)
+    expect not model.is_double_booked(placed)
+    new_cost = gap_cost * model.gaps(placed, 0).size + model.move_count(ground, board.placement)
+    expect if is_cheaper { new_cost < cost } else { new_cost == cost }
+    cost = new_cost
+  }
+}
