@@ -5,7 +5,7 @@
 import ./campground { Day }
 
 // The work grows with the factorial of this.
-pub const max_lanes = 4
+pub const max_lanes = 5
 
 pub type Lane = Int where 0 <= it < max_lanes
 

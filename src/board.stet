@@ -5,6 +5,8 @@ import ./campground { Campground, Length, Reservation }
 // The nights from `from` up to, but not including, `to`.
 pub data Window { from: Int, to: Int }
 
+pub fn Window.widened(self, days: Int) -> Window { Window { from: @from - days, to: @to + days } }
+
 pub const all_dates = Window { from: -1 << 32, to: 1 << 32 }
 
 // A party is a position in the campground's reservations.
@@ -36,10 +38,16 @@ pub fn Board.new(ground: read Campground) -> Board {
 
 pub fn Board.booking(self, party: Size) -> read Reservation { @ground.reservations[party] }
 
+pub fn Board.dates(self, party: Size) -> Window {
+  Window { from: @booking(party).arrive, to: @booking(party).depart }
+}
+
+pub fn Board.may_move(self, party: Size) -> Bool { @booking(party).may_move(@ground.today) }
+
 pub fn Board.is_moved(self, party: Size) -> Bool { @placement[party] != @booking(party).site }
 
 pub fn Board.may_put(self, party: Size, site: Size) -> Bool {
-  if not @booking(party).may_move(@ground.today) { return site == @booking(party).site }
+  if not @may_move(party) { return site == @booking(party).site }
   @suitable[@needs_of[party]][site]
 }
 
@@ -58,9 +66,29 @@ pub fn Board.occupants(self, site: Size, window: Window) -> [Size] {
   @parties_on[site][start..end]
 }
 
-pub fn Board.has_gap_between(self, earlier: Size, later: Size) -> Bool {
+fn Board.has_gap_between(self, earlier: Size, later: Size) -> Bool {
   night = @booking(earlier).depart
   night >= @ground.today and @booking(later).arrive == night + 1
+}
+
+pub fn Board.parties_beside_gaps(self) -> List<Size> {
+  var found = List<Size>()
+  for parties in @parties_on {
+    for at in 1..parties.size {
+      if @has_gap_between(parties[at - 1], parties[at]) { found.extend(parties[at - 1..at + 1]) }
+    }
+  }
+
+  found
+}
+
+pub fn Board.moved_parties(self) -> List<Size> {
+  var found = List<Size>()
+  for party in 0..@placement.size {
+    if @is_moved(party) { found.push(party) }
+  }
+
+  found
 }
 
 fn Board.cost(self, parties: [Size], gap_cost: Size) -> Int {
@@ -91,7 +119,7 @@ pub fn Board.rearrange(edit self, sites: [Size], window: Window, gap_cost: Size)
   require sites.size <= max_lanes
 
   // A party that's one night outside the window can still be on the far side of a gap.
-  surroundings = Window { from: window.from - 2, to: window.to + 2 }
+  surroundings = window.widened(2)
   var parties = List<Size>(), old_cost = 0
   for site in sites {
     occupants = @occupants(site, surroundings)

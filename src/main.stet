@@ -6,7 +6,9 @@ import time
 import ./calendar
 import ./campground { Campground }
 import ./input
+import ./plan
 import ./report
+import ./search
 
 // Proposes site changes that close one-night gaps between campground bookings. It changes no file.
 data Options {
@@ -34,6 +36,19 @@ fn report_problems(file: cli.File, rejected: input.Rejected) -> u8 {
   rejected_code
 }
 
+fn advice(ground: Campground) -> Text {
+  proved require calendar.is_never_double_booked(ground.reservations)
+
+  offered = plan.offer(ground, search.best_placement(ground)) catch _ {
+    panic("the search proposed a plan that breaks a rule")
+  }
+
+  match offered {
+    some(found) => report.with_plan(ground, found)
+    none => report.without_plan(ground, calendar.gaps(ground.reservations, ground.today))
+  }
+}
+
 fn main() -> u8 {
   options = cli.read<Options>("gapcloser") catch e { return cli.report(e) }
   (site_text, reservation_text) = {
@@ -49,7 +64,7 @@ fn main() -> u8 {
   }
 
   ground = Campground { sites, reservations, today }
-  text = report.without_plan(ground, calendar.gaps(ground.reservations, today))
+  text = advice(ground)
   io.with_stdout(add => add(text)) catch e {
     return io.report(lost_output_code, "gapcloser: the output is incomplete: {e}")
   }

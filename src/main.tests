@@ -45,6 +45,41 @@ test "gaps that can't be closed are listed by date" with scenarios {
   )
 }
 
+test "a plan shows its moves, and the gaps that it closes, creates and leaves" with scenarios {
+  rows = [
+    "R1,Ann,A1,2027-06-09,2027-06-13,35,sewer,no",
+    "R2,Bo,A1,2027-06-14,2027-06-16,20,power,no",
+    "R3,Cy,A1,2027-06-17,2027-06-19,35,,no",
+    "R4,Di,A1,2027-06-20,2027-06-22,20,sewer,no",
+    "R5,Ed,A2,2027-06-17,2027-06-20,20,,yes",
+  ]
+  with_bookings(rows, () => {
+    expect run_command(command) == CommandResult {
+      stdout: """
+        Moving 1 party takes the one-night gaps from 3 to 2.
+
+        Moves, to be made all together (1):
+          Reservation  Arrive      Depart      From  To  Guest
+          R2           2027-06-14  2027-06-16  A1    A2  Bo
+
+        Gaps closed (2):
+          Night       Site
+          2027-06-13  A1
+          2027-06-16  A1
+
+        Gaps created (1):
+          Night       Site
+          2027-06-16  A2
+
+        Gaps that remain (1):
+          Night       Site
+          2027-06-19  A1
+
+        """,
+    }
+  })
+}
+
 test "a mistake in either file is reported with its line, and exit code 1" with scenarios {
   with_bookings(["R1,Ann,Z\u{1b}9,2027-06-12,2027-06-14,0,,no"], () => {
     expect run_command(command) == CommandResult {

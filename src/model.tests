@@ -58,3 +58,27 @@ pub fn move_count(ground: Campground, placement: [Size]) -> Int {
 
   count
 }
+
+pub fn is_allowed(ground: Campground, placement: [Size]) -> Bool {
+  for at, party in ground.reservations {
+    site = ground.sites[placement[at]]
+    has_arrived = party.arrive <= ground.today
+    if placement[at] != party.site and (party.is_guaranteed or has_arrived) { return false }
+    if party.vehicle_length > site.max_length { return false }
+    if party.hookups.any(hookup => not site.hookups.has(hookup)) { return false }
+  }
+
+  not is_double_booked(placed(ground, placement))
+}
+
+// Returns the number of gaps and then of moves, so a lower score is a better plan.
+pub fn score(ground: Campground, placement: [Size]) -> (Int, Int) {
+  (gaps(placed(ground, placement), ground.today).size, move_count(ground, placement))
+}
+
+pub fn best_score(ground: Campground) -> (Int, Int)? {
+  all_placements(ground.reservations.size, ground.sites.size)
+    .filter(placement => is_allowed(ground, placement))
+    .map(placement => score(ground, placement))
+    .min()
+}

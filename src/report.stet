@@ -3,6 +3,7 @@ import time
 import unicode
 import ./calendar { Gap }
 import ./campground { Campground, Day }
+import ./plan { Plan }
 
 fn date_text(day: Int) -> Text { "{time.Date.from_day_number(Day(day))}" }
 
@@ -30,4 +31,36 @@ pub fn without_plan(ground: Campground, gaps: Set<Gap>) -> Text {
 
   "No plan was found that leaves fewer than {count_of_gaps(gaps.size)}, so the bookings stay as they are.\n"
     + gap_section("Gaps that remain", ground, gaps)
+}
+
+fn move_section(ground: Campground, plan: Plan) -> Text {
+  in_order = plan.moved.sorted_by(at => plan.reservations[at].arrive)
+  rows: List<List<Text>> = in_order.map(at => {
+    party = plan.reservations[at]
+    [
+      party.id,
+      date_text(party.arrive),
+      date_text(party.depart),
+      ground.sites[ground.reservations[at].site].name,
+      ground.sites[party.site].name,
+      party.guest,
+    ]
+  })
+
+  section(
+    "Moves, to be made all together",
+    ["Reservation", "Arrive", "Depart", "From", "To", "Guest"],
+    rows,
+  )
+}
+
+pub fn with_plan(ground: Campground, plan: Plan) -> Text {
+  parties = plan.moved.size.with_noun("party", "parties")
+  before = plan.remaining.size + plan.closed.size
+  after = plan.remaining.size + plan.created.size
+  "Moving {parties} takes the one-night gaps from {before.with_commas()} to {after.with_commas()}.\n"
+    + move_section(ground, plan)
+    + gap_section("Gaps closed", ground, plan.closed)
+    + gap_section("Gaps created", ground, plan.created)
+    + gap_section("Gaps that remain", ground, plan.remaining)
 }

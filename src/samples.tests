@@ -1,5 +1,6 @@
 // Short ways for tests to make sites and reservations.
-import ./campground { Day, Reservation, Site }
+import random
+import ./campground { Campground, Day, Reservation, Site }
 import ./model
 
 pub fn plain_site(name: Str) -> Site { Site { name, max_length: 30, hookups: [] } }
@@ -38,4 +39,29 @@ pub fn first_come(requests: [Reservation]) -> List<Reservation> {
   }
 
   accepted
+}
+
+// Returns a busy campground on day 1, with mixed sites and parties, and its bookings in no order.
+pub fn random_ground(seed: u64, site_count: Size, day_count: Size) -> Campground {
+  var rng = random.new(seed), sites = List<Site>(), reservations = List<Reservation>()
+  for number in 0..site_count {
+    var site = plain_site("{number}")
+    if rng.chance(0.3) { site.max_length = 20 }
+    if rng.chance(0.7) { site.hookups.push("power") }
+
+    var day = rng.below(3)
+    while day < day_count {
+      var party = stay(number, day, day + rng.between(1, 4))
+      party.is_guaranteed = rng.chance(0.15)
+      if rng.chance(0.3) { party.vehicle_length = site.max_length }
+      if rng.chance(0.3) { party.hookups = site.hookups }
+      day = party.depart + rng.below(4)
+      reservations.push(party)
+    }
+
+    sites.push(site)
+  }
+
+  rng.shuffle(edit reservations)
+  Campground { sites, reservations, today: 1 }
 }
