@@ -91,10 +91,11 @@ pub fn Board.moved_parties(self) -> List<Size> {
   found
 }
 
-fn Board.cost(self, parties: [Size], gap_cost: Size) -> Int {
+// Returns the cost of having these parties on the site, one after another.
+fn Board.cost(self, site: Size, parties: [Size], gap_cost: Size) -> Int {
   var cost = 0
   for at, party in parties {
-    if @is_moved(party) { cost += 1 }
+    if site != @booking(party).site { cost += 1 }
     if at > 0 and @has_gap_between(parties[at - 1], party) { cost += gap_cost }
   }
 
@@ -114,8 +115,15 @@ fn Board.as_stay(self, party: Size, sites: [Size], window: Window) -> arrange.St
 }
 
 // Gives the parties that are on these sites, and wholly inside the window, their cheapest
-// arrangement. Returns true if that's cheaper than the one that they had, and not just as cheap.
-pub fn Board.rearrange(edit self, sites: [Size], window: Window, gap_cost: Size) -> ignorable Bool {
+// arrangement. Returns true if that's cheaper than the one that they had. One that's only as cheap
+// is used if `keeps_ties` is set.
+pub fn Board.rearrange(
+  edit self,
+  sites: [Size],
+  window: Window,
+  gap_cost: Size,
+  keeps_ties: Bool = true,
+) -> ignorable Bool {
   require sites.size <= max_lanes
 
   // A party that's one night outside the window can still be on the far side of a gap.
@@ -124,26 +132,32 @@ pub fn Board.rearrange(edit self, sites: [Size], window: Window, gap_cost: Size)
   for site in sites {
     occupants = @occupants(site, surroundings)
     parties.extend(occupants)
-    old_cost += @cost(occupants, gap_cost)
+    old_cost += @cost(site, occupants, gap_cost)
   }
 
   parties.sort_by(party => @booking(party).arrive)
   stays = parties.map(party => @as_stay(party, sites, window))
   lanes = arrange.cheapest(stays, @ground.today, gap_cost)
     else panic("the parties fit where they are now")
-  for at, party in parties { @placement[party] = sites[lanes[at]] }
 
-  var new_cost = 0
-  for site in sites {
-    occupants = parties.filter(party => @placement[party] == site)
-    new_cost += @cost(occupants, gap_cost)
-    (start, end) = @span(site, surroundings)
-    edit all = @parties_on[site]
-    later = all.split_off(end)
-    all.truncate(start)
-    all.extend(occupants)
-    all.extend(later)
+  var by_lane = List.filled(sites.size, List<Size>()), new_cost = 0
+  for at, party in parties { by_lane[lanes[at]].push(party) }
+  for lane, site in sites { new_cost += @cost(site, by_lane[lane], gap_cost) }
+
+  if new_cost < old_cost or keeps_ties {
+    for lane, site in sites { @replace_occupants(site, surroundings, by_lane[lane]) }
   }
 
   new_cost < old_cost
+}
+
+fn Board.replace_occupants(edit self, site: Size, window: Window, parties: [Size]) {
+  for party in parties { @placement[party] = site }
+
+  (start, end) = @span(site, window)
+  edit all = @parties_on[site]
+  later = all.split_off(end)
+  all.truncate(start)
+  all.extend(parties)
+  all.extend(later)
 }

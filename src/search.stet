@@ -2,7 +2,8 @@
 //
 // A small campground is solved exactly. In a larger one, the search goes round the trouble spots,
 // which are the parties that are beside a gap or have been moved. For each it picks a few sites and
-// the surrounding dates, and gives those their best arrangement.
+// the surrounding dates, and gives those their best arrangement. It ends with a sweep, after which
+// no single move would improve the plan.
 import random
 import ./arrange { max_lanes }
 import ./board { Board, Window, all_dates }
@@ -36,7 +37,31 @@ pub fn best_placement(
     }
   }
 
+  while sweep(edit board, gap_cost) {}
   board.placement
+}
+
+// Tries the simple changes that sampling may have missed: closing each gap with the help of any one
+// other site, and sending each moved party back. Returns true if it gained.
+fn sweep(edit board: Board, gap_cost: Size) -> Bool {
+  var has_gained = false
+  for party in board.parties_beside_gaps() {
+    for site in 0..board.ground.sites.size {
+      if trade_with(edit board, party, site, gap_cost) { has_gained = true }
+    }
+  }
+
+  for party in board.moved_parties() {
+    if trade_with(edit board, party, board.booking(party).site, gap_cost) { has_gained = true }
+  }
+
+  has_gained
+}
+
+fn trade_with(edit board: Board, party: Size, site: Size, gap_cost: Size) -> Bool {
+  current = board.placement[party]
+  window = board.dates(party).widened(max_margin_days)
+  site != current and board.rearrange([current, site], window, gap_cost, keeps_ties: false)
 }
 
 // Makes one pass, in which every trouble spot is tried at least once. Returns true if it gained.

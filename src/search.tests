@@ -45,3 +45,25 @@ test "a large campground's plan keeps the rules and closes most gaps" {
   expect 2 * model.score(ground, placement).0 < model.gaps(ground.reservations, ground.today).size
   expect best_placement(ground, tries_per_pass: 50) == placement
 }
+
+test "even with no sampling, no single move would improve the plan" {
+  ground = random_ground(u64(each(0..20)), 7, 16)
+  placement = best_placement(ground, tries_per_pass: 0)
+  expect model.is_allowed(ground, placement)
+
+  score = model.score(ground, placement)
+  for party in 0..placement.size {
+    for site in 0..ground.sites.size {
+      var other = copy placement
+      other[party] = site
+      expect not model.is_allowed(ground, other) or model.score(ground, other) >= score
+    }
+  }
+}
+
+test "a gap can be filled by a one-night stay from another site" {
+  sites = List.filled_by(30, number => plain_site("{number}"))
+  reservations: List<Reservation> = [guaranteed(0, 1, 3), guaranteed(0, 4, 6), stay(17, 3, 4)]
+  expect best_placement(Campground { sites, reservations, today: 0 }, tries_per_pass: 0)
+    == [0, 0, 0]
+}
