@@ -80,6 +80,20 @@ test "a plan shows its moves, and the gaps that it closes, creates and leaves" w
   })
 }
 
+test "dates at the end of the calendar, and a stay of thousands of years" with scenarios {
+  rows = ["R1,Ann,A1,2020-01-01,9999-12-28,0,,no", "R2,Bo,A1,9999-12-29,9999-12-31,0,,no"]
+  with_bookings(rows, () => {
+    output = run_command(command).stdout
+    expect output.starts_with("Moving 1 party takes the one-night gaps from 1 to 0.")
+    expect output.contains("R2           9999-12-29  9999-12-31  A1    A2  Bo")
+  })
+}
+
+test "a guest's name can't send codes to the terminal" with scenarios {
+  rows = ["R1,Ann,A1,2027-06-09,2027-06-13,0,,no", "R2,B\u{1b}[2Jo,A1,2027-06-14,2027-06-16,0,,no"]
+  with_bookings(rows, () => { expect run_command(command).stdout.contains("B\u{fffd}[2Jo") })
+}
+
 test "a mistake in either file is reported with its line, and exit code 1" with scenarios {
   with_bookings(["R1,Ann,Z\u{1b}9,2027-06-12,2027-06-14,0,,no"], () => {
     expect run_command(command) == CommandResult {
