@@ -17,3 +17,19 @@
 4. A guaranteed booking never moves, and nor does a guest who has already arrived.
 5. A plan is offered only if it leaves fewer one-night gaps overall, counting any that it creates.
 6. The gaps that are shown as closed, created and remaining are the real ones, and none is left out.
+
+## Other rules
+- "Fewer people" is counted in parties, since the files don't give a party's size. One gap fewer is
+  worth any number of moves.
+- A stay that ended before today needs a readable row, with its dates in order, and is then ignored.
+  So it may name a site that no longer exists.
+- A blank length or guarantee is refused, and never taken for 0 or "no". `true`, `false`, `1` and `0`
+  will also do for a guarantee.
+- Two sites can't share a name, and two reservations that aren't in the past can't share an id. A
+  group that has several sites needs an id for each.
+- Column, site and hookup names are compared without regard to case or the spaces around them. Ids are
+  compared with their case.
+- Hookups are separated by spaces, commas or semicolons, and `none` means none. One doesn't stand in
+  for another, so a site that offers both 30amp and 50amp has to list both.
+- A stay of one night is accepted, and may be moved to fill a gap.
+- Moves are listed by arrival date, and gaps by night and then in the order of the file of sites.
