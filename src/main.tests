@@ -32,7 +32,7 @@ test "gaps that can't be closed are listed by date" with scenarios {
     () => {
       expect run_command(command) == CommandResult {
         stdout: """
-          No plan was found that leaves fewer than 2 one-night gaps, so the bookings stay as they are.
+          No plan was found that leaves fewer one-night gaps, so the bookings stay as they are.
 
           Gaps that remain (2):
             Night       Site

@@ -7,8 +7,6 @@ import ./plan { Plan }
 
 fn date_text(day: Int) -> Text { "{time.Date.from_day_number(Day(day))}" }
 
-fn count_of_gaps(count: Int) -> Text { count.with_noun("one-night gap", "one-night gaps") }
-
 // Returns a table under a title, or nothing if it has no rows.
 fn section(title: Str, take headings: List<Text>, take rows: List<List<Text>>) -> Text {
   if rows.is_empty() { return "" }
@@ -29,7 +27,7 @@ pub fn without_plan(ground: Campground, gaps: Set<Gap>) -> Text {
     return "There are no one-night gaps, so the bookings stay as they are.\n"
   }
 
-  "No plan was found that leaves fewer than {count_of_gaps(gaps.size)}, so the bookings stay as they are.\n"
+  "No plan was found that leaves fewer one-night gaps, so the bookings stay as they are.\n"
     + gap_section("Gaps that remain", ground, gaps)
 }
 
