@@ -32,4 +32,5 @@
 - Hookups are separated by spaces, commas or semicolons, and `none` means none. One doesn't stand in
   for another, so a site that offers both 30amp and 50amp has to list both.
 - A stay of one night is accepted, and may be moved to fill a gap.
-- Moves are listed by arrival date, and gaps by night and then in the order of the file of sites.
+- Moves are listed by arrival date, and then in the order of the file of reservations. Gaps are listed
+  by night, and then in the order of the file of sites.

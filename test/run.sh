@@ -34,5 +34,14 @@ expect_text err 'no column named max_length'
 expect_exit 2 "$PROGRAM" sites.csv missing --today 2027-06-10
 expect_text err 'no such file or folder'
 
+# Output can be lost to a full disk, or because there's nowhere to write it.
+if [ -e /dev/full ]; then
+  expect_exit 3 sh -c '"$PROGRAM" sites.csv bookings.csv --today 2027-06-10 > /dev/full'
+  expect_text err 'the output is incomplete'
+fi
+
+expect_exit 3 sh -c '"$PROGRAM" sites.csv bookings.csv --today 2027-06-10 >&-'
+expect_text err 'the output is incomplete'
+
 expect_exit 0 "$PROGRAM" --help
 expect_text out usage

@@ -60,6 +60,12 @@ def gaps(parties):
             and (site, night + NIGHT) not in booked and (site, night + 2 * NIGHT) in booked}
 
 
+def in_order(gaps, sites):
+    """Sorts gaps by night, and then as their sites are in the file."""
+    names = list(sites)
+    return sorted(gaps, key=lambda gap: (gap[0], names.index(gap[1])))
+
+
 def rows_under(title, output):
     found = re.search(rf"^{title}.*\n.*\n((?:  .*\n)*)", output, re.MULTILINE)
     return [tuple(line.split()) for line in found[1].splitlines()] if found else []
@@ -81,10 +87,14 @@ def check_season(site_count, day_count):
         assert target != source and suits(sites[target], party), f"{name} can't go to {target}"
         party["site"] = target
 
+    moved = {move[0] for move in moves}
+    by_arrival = sorted(parties, key=lambda name: parties[name]["arrive"])
+    assert [move[0] for move in moves] == [name for name in by_arrival if name in moved]
+
     after = gaps(parties)
-    assert sorted(rows_under("Gaps closed", output)) == sorted(before - after)
-    assert sorted(rows_under("Gaps created", output)) == sorted(after - before)
-    assert sorted(rows_under("Gaps that remain", output)) == sorted(before & after)
+    assert rows_under("Gaps closed", output) == in_order(before - after, sites)
+    assert rows_under("Gaps created", output) == in_order(after - before, sites)
+    assert rows_under("Gaps that remain", output) == in_order(before & after, sites)
 
     summary = output.splitlines()[0]
     print(f"{site_count} sites, {len(parties)} reservations: {summary}")

@@ -1,0 +1,44 @@
+import ./campground { Reservation }
+import ./plan
+import ./samples { plain_site, stay }
+
+// The sites aren't in the order of their names. Day 0 is 1970-01-01.
+fn ground_with(take reservations: List<Reservation>) -> Campground {
+  Campground { sites: ["Pine", "Ash", "Oak"].map(name => plain_site(name)), reservations, today: 0 }
+}
+
+test "gaps are listed by night, and then in the order of the file of sites" {
+  gaps =
+    Set.of([(1, 3), (0, 5), (2, 3), (0, 3), (2, 1)].map(((site, night)) => Gap { site, night }))
+  expect without_plan(ground_with([]), gaps) == """
+    No plan was found that leaves fewer one-night gaps, so the bookings stay as they are.
+
+    Gaps that remain (5):
+      Night       Site
+      1970-01-02  Oak
+      1970-01-04  Pine
+      1970-01-04  Ash
+      1970-01-04  Oak
+      1970-01-06  Pine
+
+    """
+}
+
+test "moves are listed by arrival, and then in the order of the file of reservations" {
+  ground = ground_with([stay(0, 20, 22), stay(1, 4, 19), stay(0, 4, 6), stay(0, 1, 3)])
+  found = plan.offer(ground, [1, 2, 1, 0]) else panic("that closes a gap")
+  expect with_plan(ground, found) == """
+    Moving 3 parties takes the one-night gaps from 1 to 0.
+
+    Moves, to be made all together (3):
+      Reservation  Arrive      Depart      From  To   Guest
+      1/4          1970-01-05  1970-01-20  Ash   Oak
+      0/4          1970-01-05  1970-01-07  Pine  Ash
+      0/20         1970-01-21  1970-01-23  Pine  Ash
+
+    Gaps closed (1):
+      Night       Site
+      1970-01-04  Pine
+
+    """
+}
