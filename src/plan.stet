@@ -52,6 +52,11 @@ pub fn offer(ground: Campground, placement: [Size]) -> Plan? {
     }
   }
 
+  // Nobody is in that list twice, so its size is the number of parties that move.
+  claim if succeeds and result is some(plan) {
+    plan.moved == range_list(0, before.size).filter(at => placement[at] != before[at].site)
+  }
+
   // Each gap, before or after, is listed under the right heading, and nothing else is.
   claim if succeeds and result is some(plan) {
     every gap: Gap {
@@ -68,6 +73,8 @@ pub fn offer(ground: Campground, placement: [Size]) -> Plan? {
 
   var reservations = ground.reservations, moved = List<Size>()
   for at, party in ground.reservations {
+    invariant moved == range_list(0, at).filter(each => placement[each] != before[each].site)
+
     site = ground.sites.get(placement[at]) else fail BrokenRule.unsuitable_site
     if not site.suits(party) { fail BrokenRule.unsuitable_site }
     if placement[at] == party.site { continue }
