@@ -33,18 +33,61 @@ pub spec fn is_never_double_booked(reservations: [Reservation]) -> Bool {
   }
 }
 
+pub spec fn share_a_night(one: Reservation, other: Reservation) -> Bool {
+  any night: Int {
+    occupies(one, one.site, night) and occupies(other, one.site, night)
+  }
+}
+
 fn dates_overlap(one: Reservation, other: Reservation) -> Bool {
+  claim share_a_night(one, other) == (result and one.site == other.site)
+
+  spec night = max(one.arrive, other.arrive)
+  prove if one.site == other.site and one.arrive < other.depart and other.arrive < one.depart {
+    occupies(one, one.site, night) and occupies(other, one.site, night)
+  }
+
   one.arrive < other.depart and other.arrive < one.depart
 }
 
 // Returns a clash for each reservation that shares a night with one that's listed before it.
 pub fn clashes(reservations: [Reservation]) -> List<Clash> {
-  claim if result.is_empty() { is_never_double_booked(reservations) }
+  claim result.is_empty() == is_never_double_booked(reservations)
+
+  // Every clash is a real one.
+  claim every clash in result {
+    clash.first < clash.second < reservations.size
+      and share_a_night(reservations[clash.first], reservations[clash.second])
+  }
+
+  // Each reservation that clashes with an earlier one is reported, and only once.
+  claim every second, party in reservations {
+    if any first in 0..second { share_a_night(reservations[first], party) } {
+      any clash in result { clash.second == second }
+    }
+  }
+
+  claim result.all_distinct(clash => clash.second)
 
   var found = List<Clash>(), seen_by_site = Map<Size, List<Size>>()
   for second, party in reservations {
     invariant every at in 0..second {
       seen_by_site.get(reservations[at].site) is some(seen) and seen.has(at)
+    }
+
+    invariant every site, seen in seen_by_site {
+      every at in seen { at < second and reservations[at].site == site }
+    }
+
+    invariant every clash in found {
+      clash.first < clash.second < second
+        and share_a_night(reservations[clash.first], reservations[clash.second])
+    }
+
+    invariant every later in 0..second {
+      if any first in 0..later { share_a_night(reservations[first], reservations[later]) } {
+        any clash in found { clash.second == later }
+      }
     }
 
     invariant if found.is_empty() { is_never_double_booked(reservations[..second]) }
