@@ -22,6 +22,14 @@ pub spec fn is_gap(reservations: [Reservation], today: Day, gap: Gap) -> Bool {
     and is_booked(reservations, gap.site, gap.night + 1)
 }
 
+// Every gap begins on a day when a party leaves, so each is counted with that party.
+pub spec fn gap_count(reservations: [Reservation], today: Day) -> Int {
+  reservations.count(party => is_gap(reservations, today, Gap {
+    site: party.site,
+    night: party.depart,
+  }))
+}
+
 pub spec fn is_never_double_booked(reservations: [Reservation]) -> Bool {
   every second in 0..reservations.size {
     every first in 0..second {
@@ -106,15 +114,68 @@ pub fn clashes(reservations: [Reservation]) -> List<Clash> {
 pub fn gaps(reservations: [Reservation], today: Day) -> Set<Gap> {
   proved require is_never_double_booked(reservations)
   claim every gap: Gap { result.has(gap) == is_gap(reservations, today, gap) }
+  claim result.size == gap_count(reservations, today)
 
   arrivals = Set.of(reservations.map(party => (party.site, Int(party.arrive))))
-  Set.of(
-    reservations
-      .filter(party => {
-        party.depart >= today
-          and not arrivals.has((party.site, Int(party.depart)))
-          and arrivals.has((party.site, party.depart + 1))
-      })
-      .map(party => Gap { site: party.site, night: party.depart })
-  )
+  prove every site: Size {
+    every day: Int {
+      arrivals.has((site, day)) == has_arrival(reservations, site, day)
+    }
+  }
+
+  var found = Set<Gap>()
+  for at, party in reservations {
+    invariant every gap: Gap {
+      found.has(gap)
+        == (is_gap(reservations, today, gap) and any earlier in 0..at {
+          reservations[earlier].site == gap.site and reservations[earlier].depart == gap.night
+        })
+    }
+
+    invariant found.size == reservations[..at].count(each => is_gap(reservations, today, Gap {
+      site: each.site,
+      night: each.depart,
+    }))
+
+    proof gap_after(reservations, today, party)
+    proof departures_differ(reservations)
+    if party.depart >= today
+        and not arrivals.has((party.site, Int(party.depart)))
+        and arrivals.has((party.site, party.depart + 1)) {
+      found.add(Gap { site: party.site, night: party.depart })
+    }
+  }
+
+  found
+}
+
+spec fn has_arrival(reservations: [Reservation], site: Int, day: Int) -> Bool {
+  any party in reservations { party.site == site and party.arrive == day }
+}
+
+// With no double bookings, whoever has the site on the night after a party leaves arrives that day.
+proof fn gap_after(reservations: [Reservation], today: Day, party: Reservation) {
+  require is_never_double_booked(reservations), reservations.has(party)
+  claim is_gap(reservations, today, Gap { site: party.site, night: party.depart })
+    == (party.depart >= today
+      and not has_arrival(reservations, party.site, party.depart)
+      and has_arrival(reservations, party.site, party.depart + 1))
+
+  prove occupies(party, party.site, party.depart - 1)
+  prove every other in reservations {
+    if occupies(other, party.site, party.depart) {
+      not occupies(other, party.site, party.depart - 1)
+    }
+  }
+
+  prove is_booked(reservations, party.site, party.depart)
+    == has_arrival(reservations, party.site, party.depart)
+}
+
+// Two parties that left one site on the same day would have shared their last night.
+proof fn departures_differ(reservations: [Reservation]) {
+  require is_never_double_booked(reservations)
+  claim reservations.all_distinct(party => (party.site, party.depart))
+
+  prove every party in reservations { occupies(party, party.site, party.depart - 1) }
 }

@@ -1,6 +1,6 @@
 // Decides whether a proposal may be offered. The search isn't trusted: it only suggests a site for
 // each reservation, and every rule is checked here.
-import ./calendar { Gap, is_gap, is_never_double_booked }
+import ./calendar { Gap, gap_count, is_gap, is_never_double_booked }
 import ./campground { Campground, Reservation, is_suitable }
 
 pub type Plan {
@@ -14,6 +14,20 @@ pub type Plan {
 // The failure for a proposal that would harm a guest, which only a bug in the search could cause.
 pub type BrokenRule = unsuitable_site | fixed_party_moved | double_booking
 
+// The reservations, with each on the site at the same position in `placement`.
+spec fn placed(reservations: [Reservation], placement: [Size]) -> [Reservation] {
+  range_list(0, reservations.size).map(at => Reservation {
+    ..reservations[at],
+    site: placement.get(at) else reservations[at].site,
+  })
+}
+
+spec fn may_have(ground: Campground, party: Reservation, site: Size) -> Bool {
+  site < ground.sites.size
+    and is_suitable(ground.sites[site], party)
+    and (site == party.site or (not party.is_guaranteed and party.arrive > ground.today))
+}
+
 // Returns the plan that puts each reservation on the site at the same position in `placement`, or
 // none if that wouldn't leave fewer gaps.
 pub fn offer(ground: Campground, placement: [Size]) -> Plan? {
@@ -21,6 +35,17 @@ pub fn offer(ground: Campground, placement: [Size]) -> Plan? {
   proved require is_never_double_booked(ground.reservations)
 
   spec before = ground.reservations
+  spec after = placed(before, placement)
+
+  // A proposal is refused only if it breaks a rule.
+  claim succeeds
+    == (is_never_double_booked(after)
+      and every at, party in before { may_have(ground, party, placement[at]) })
+
+  // Otherwise it's offered if, and only if, it leaves fewer gaps.
+  claim if succeeds {
+    (result is not none) == (gap_count(after, ground.today) < gap_count(before, ground.today))
+  }
 
   // Every party is still there, and nothing about it changes but its site.
   claim if succeeds and result is some(plan) {
@@ -71,6 +96,12 @@ pub fn offer(ground: Campground, placement: [Size]) -> Plan? {
   // So there are fewer gaps overall.
   claim if succeeds and result is some(plan) { plan.created.size < plan.closed.size }
 
+  // Those lists add up to the number of gaps before and after.
+  claim if succeeds and result is some(plan) {
+    plan.remaining.size + plan.closed.size == gap_count(before, ground.today)
+      and plan.remaining.size + plan.created.size == gap_count(after, ground.today)
+  }
+
   var reservations = ground.reservations, moved = List<Size>()
   for at, party in ground.reservations {
     invariant moved == range_list(0, at).filter(each => placement[each] != before[each].site)
@@ -83,6 +114,7 @@ pub fn offer(ground: Campground, placement: [Size]) -> Plan? {
     moved.push(at)
   }
 
+  prove reservations == after
   if not calendar.clashes(reservations).is_empty() { fail BrokenRule.double_booking }
 
   old_gaps = calendar.gaps(ground.reservations, ground.today)

@@ -1,5 +1,6 @@
 import ./campground { Site }
-import ./samples { guaranteed, plain_site, stay }
+import ./model
+import ./samples { guaranteed, plain_site, random_ground, stay }
 
 // Returns a campground of three sites, of which the last is for tents, on day 10.
 fn ground_with(take reservations: List<Reservation>) -> Campground {
@@ -44,4 +45,21 @@ test "a proposal that would harm a guest is refused, though it closes a gap" {
   expect offer(ground, [0, 3, 0, 1]) fails :unsuitable_site
   expect offer(ground, [0, 1, 0, 1]) fails :double_booking
   expect offer(ground, [0, 1, 0, 2]) is not none
+}
+
+test "every proposal for a small campground is judged as a night-by-night count would" (seed: u64) {
+  var ground = random_ground(seed, 2, 9)
+  ground.reservations.truncate(5)
+  gaps_before = model.gaps(ground.reservations, ground.today).size
+  for placement in model.all_placements(ground.reservations.size, ground.sites.size) {
+    if not model.is_allowed(ground, placement) {
+      expect offer(ground, placement) fails _
+      continue
+    }
+
+    (gaps_after, move_count) = model.score(ground, placement)
+    offered = offer(ground, placement)
+    expect (offered is not none) == (gaps_after < gaps_before)
+    if offered is some(plan) { expect plan.moved.size == move_count }
+  }
 }
