@@ -4,8 +4,7 @@ import time
 import unicode
 import ./calendar
 import ./campground { Day, Length, Reservation, Site }
-
-pub data Problem { line: Int, message: Text }
+import ./sheet { Entry, Problem }
 
 // The failure for a file that can't be used. It lists all that was found, to be mended in one go.
 pub data Rejected { problems: List<Problem> }
@@ -29,59 +28,36 @@ data ReservationRow {
 SiteRow is csv.Csv
 ReservationRow is csv.Csv
 
-const cell_options = csv.RecordOptions { allow_missing: ["guest"], trim_cells: true }
 const hookup_separators = ascii_set(" \t\r\n,;")
-
-// Passes each row to `use` with its line number, and returns what's wrong with the file. That
-// includes the complaints that `use` returns.
-fn read_rows<Row: csv.Csv + Owned>(text: Str, use: fn(Row, Int) -> List<Text>) -> List<Problem> {
-  var problems = List<Problem>()
-  {
-    var reader = csv.named_reader(text, ',')
-    reader.rename_columns(name => unicode.name_key(name))
-    for column in csv.column_names<Row>() {
-      if reader.names.has(column) or cell_options.allow_missing.has(column) { continue }
-      problems.push(Problem { line: 1, message: "there's no column named {column}" })
-    }
-
-    if not problems.is_empty() { return problems }
-    while reader.next() {
-      if reader.row.all(cell => cell.is_blank()) { continue }
-      line = reader.line
-      row = reader.decode<Row>(cell_options) catch e {
-        problems.push(Problem { line, message: "{e.column}: {e.message}" })
-        continue
-      }
-
-      for message in use(row, line) { problems.push(Problem { line, message }) }
-    }
-  } catch e {
-    problems.push(Problem { line: e.line, message: "{e.kind.message()}" })
-  }
-
-  problems
-}
 
 fn hookups_in(cell: Str) -> List<Text> {
   words = cell.split_in(hookup_separators).map(word => unicode.name_key(word))
   Set.of(words.filter(word => word != "" and word != "none")).into_list()
 }
 
+fn rejection(problems: [Problem]) -> Rejected {
+  Rejected { problems: problems.sorted_by(problem => problem.line) }
+}
+
 pub fn read_sites(text: Str) -> List<Site> {
-  var sites = List<Site>(), lines_by_name = Map<Text, Int>()
-  problems = read_rows<SiteRow>(text, (row, line) => {
-    first_line = lines_by_name.get_or_insert(unicode.name_key(row.site), line)
-    if first_line != line { return ["site {row.site} is already on line {first_line}"] }
+  file = sheet.read<SiteRow>(text)
+  var sites = List<Site>(), problems = file.problems, lines_by_name = Map<Text, Int>()
+  for Entry { line, row } in file.entries {
+    key = unicode.name_key(row.site)
+    if lines_by_name.get(key) is some(first_line) {
+      problems.push(Problem { line, message: "site {row.site} is already on line {first_line}" })
+      continue
+    }
+
+    lines_by_name[key] = line
     sites.push(Site {
       name: row.site,
       max_length: row.max_length,
       hookups: hookups_in(row.hookups),
     })
+  }
 
-    []
-  })
-
-  if not problems.is_empty() { fail Rejected { problems } }
+  if not problems.is_empty() { fail rejection(problems) }
   sites
 }
 
@@ -118,26 +94,40 @@ pub fn read_reservations(text: Str, sites: [Site], today: Day) -> List<Reservati
   var site_positions = Map<Text, Size>()
   for at, site in sites { site_positions[unicode.name_key(site.name)] = at }
 
+  file = sheet.read<ReservationRow>(text)
   var reservations = List<Reservation>(), lines = List<Int>(), lines_by_id = Map<Text, Int>()
-  var problems = read_rows<ReservationRow>(text, (row, line) => {
+  var problems = file.problems
+  for Entry { line, row } in file.entries {
     if row.depart <= row.arrive {
-      return ["{row.id} has to depart after the day that it arrives"]
+      problems.push(Problem {
+        line,
+        message: "{row.id} has to depart after the day that it arrives",
+      })
+
+      continue
     }
 
-    if row.depart.day_number() < today { return [] }
-    first_line = lines_by_id.get_or_insert(row.id, line)
-    if first_line != line {
-      return ["reservation {row.id} is already on line {first_line}"]
+    if row.depart.day_number() < today { continue }
+    if lines_by_id.get(row.id) is some(first_line) {
+      problems.push(Problem {
+        line,
+        message: "reservation {row.id} is already on line {first_line}",
+      })
+
+      continue
     }
 
-    site = site_positions.get(unicode.name_key(row.site))
-      else return ["site {row.site} isn't in the file of sites"]
+    lines_by_id[row.id] = line
+    site = site_positions.get(unicode.name_key(row.site)) else {
+      problems.push(Problem { line, message: "site {row.site} isn't in the file of sites" })
+      continue
+    }
 
     party = row.reservation(site)
+    for message in misfits(sites[site], party) { problems.push(Problem { line, message }) }
     reservations.push(party)
     lines.push(line)
-    misfits(sites[site], party)
-  })
+  }
 
   for clash in calendar.clashes(reservations) {
     first = reservations[clash.first]
@@ -149,9 +139,6 @@ pub fn read_reservations(text: Str, sites: [Site], today: Day) -> List<Reservati
     })
   }
 
-  if not problems.is_empty() {
-    fail Rejected { problems: problems.sorted_by(each => each.line) }
-  }
-
+  if not problems.is_empty() { fail rejection(problems) }
   reservations
 }
