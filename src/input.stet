@@ -31,6 +31,18 @@ ReservationRow is csv.Csv
 const hookup_separators = ascii_set(" \t\r\n,;")
 
 fn hookups_in(cell: Str) -> List<Text> {
+  // Every word but "none" is a hookup, and none is made up.
+  claim every word in cell.split_in(hookup_separators) {
+    name = unicode.name_key(word)
+    name == "" or name == "none" or result.has(name)
+  }
+
+  claim every name in result {
+    name != ""
+      and name != "none"
+      and any word in cell.split_in(hookup_separators) { unicode.name_key(word) == name }
+  }
+
   words = cell.split_in(hookup_separators).map(word => unicode.name_key(word))
   Set.of(words.filter(word => word != "" and word != "none")).into_list()
 }
@@ -39,10 +51,54 @@ fn rejection(problems: [Problem]) -> Rejected {
   Rejected { problems: problems.sorted_by(problem => problem.line) }
 }
 
+spec fn is_same_name(one: Str, other: Str) -> Bool {
+  unicode.name_key(one) == unicode.name_key(other)
+}
+
+spec fn are_names_distinct(entries: [Entry<SiteRow>]) -> Bool {
+  every second in 0..entries.size {
+    every first in 0..second {
+      not is_same_name(entries[first].row.site, entries[second].row.site)
+    }
+  }
+}
+
+spec fn is_site_for(row: SiteRow, site: Site) -> Bool {
+  site.name == row.site
+    and site.max_length == row.max_length
+    and site.hookups == hookups_in(row.hookups)
+}
+
 pub fn read_sites(text: Str) -> List<Site> {
+  spec given = sheet.read<SiteRow>(text)
+
+  // The file is refused only if a row can't be read, or two sites share a name.
+  claim succeeds == (given.problems.is_empty() and are_names_distinct(given.entries))
+
+  // Each row becomes a site, in order, with its name, its limit and its hookups.
+  claim if succeeds {
+    result.size == given.entries.size
+      and every at, site in result { is_site_for(given.entries[at].row, site) }
+  }
+
   file = sheet.read<SiteRow>(text)
   var sites = List<Site>(), problems = file.problems, lines_by_name = Map<Text, Int>()
-  for Entry { line, row } in file.entries {
+  for at, Entry { line, row } in file.entries {
+    invariant every earlier in 0..at {
+      lines_by_name.has(unicode.name_key(given.entries[earlier].row.site))
+    }
+
+    invariant every name, _ in lines_by_name {
+      any earlier in 0..at { unicode.name_key(given.entries[earlier].row.site) == name }
+    }
+
+    invariant problems.is_empty()
+      == (given.problems.is_empty() and are_names_distinct(given.entries[..at]))
+    invariant if problems.is_empty() {
+      sites.size == at
+        and every index, site in sites { is_site_for(given.entries[index].row, site) }
+    }
+
     key = unicode.name_key(row.site)
     if lines_by_name.get(key) is some(first_line) {
       problems.push(Problem { line, message: "site {row.site} is already on line {first_line}" })
