@@ -179,3 +179,12 @@ proof fn departures_differ(reservations: [Reservation]) {
 
   prove every party in reservations { occupies(party, party.site, party.depart - 1) }
 }
+
+// With no double bookings, of any two parties on a site, one has left by the day that the other
+// comes.
+pub proof fn stays_are_apart(reservations: [Reservation]) {
+  require is_never_double_booked(reservations)
+  claim every second, other in reservations {
+    every one in reservations[..second] { one.site != other.site or not dates_overlap(one, other) }
+  }
+}

@@ -3,7 +3,7 @@ import csv
 import time
 import unicode
 import ./calendar
-import ./campground { Day, Length, Reservation, Site }
+import ./campground { Day, Length, Reservation, Site, is_suitable }
 import ./sheet { Entry, Problem }
 
 // The failure for a file that can't be used. It lists all that was found, to be mended in one go.
@@ -81,6 +81,8 @@ pub fn read_sites(text: Str) -> List<Site> {
       and every at, site in result { is_site_for(given.entries[at].row, site) }
   }
 
+  claim if succeeds { result.all_distinct(site => unicode.name_key(site.name)) }
+
   file = sheet.read<SiteRow>(text)
   var sites = List<Site>(), problems = file.problems, lines_by_name = Map<Text, Int>()
   for at, Entry { line, row } in file.entries {
@@ -131,6 +133,8 @@ fn ReservationRow.reservation(self, site: Size) -> Reservation {
 }
 
 fn misfits(site: Site, party: Reservation) -> List<Text> {
+  claim result.is_empty() == is_suitable(site, party)
+
   var messages = List<Text>()
   if not site.is_long_enough(party) {
     messages.push("{party.id}'s vehicle is too long for site {site.name}")
@@ -143,27 +147,143 @@ fn misfits(site: Site, party: Reservation) -> List<Text> {
   messages
 }
 
+spec fn is_reservation_for(row: ReservationRow, sites: [Site], party: Reservation) -> Bool {
+  party.id == row.id
+    and party.guest == row.guest
+    and party.site < sites.size
+    and is_same_name(sites[party.site].name, row.site)
+    and party.arrive == row.arrive.day_number()
+    and party.depart == row.depart.day_number()
+    and party.vehicle_length == row.vehicle_length
+    and party.hookups == hookups_in(row.hookups)
+    and party.is_guaranteed == row.guaranteed
+}
+
+spec fn has_suitable_site(row: ReservationRow, sites: [Site]) -> Bool {
+  any site in sites {
+    is_same_name(site.name, row.site)
+      and row.vehicle_length <= site.max_length
+      and every hookup in hookups_in(row.hookups) { site.hookups.has(hookup) }
+  }
+}
+
+spec fn are_compatible(one: ReservationRow, other: ReservationRow) -> Bool {
+  one.id != other.id
+    and (not is_same_name(one.site, other.site)
+      or one.depart.day_number() <= other.arrive.day_number()
+      or other.depart.day_number() <= one.arrive.day_number())
+}
+
+// Each party's site exists and suits it, and no two share an id, or a night on a site.
+spec fn are_sound(entries: [Entry<ReservationRow>], sites: [Site]) -> Bool {
+  every second, entry in entries {
+    has_suitable_site(entry.row, sites)
+      and every first in 0..second { are_compatible(entries[first].row, entry.row) }
+  }
+}
+
 // Leaves out the stays that ended before today, since they can't affect tonight or any later night.
 pub fn read_reservations(text: Str, sites: [Site], today: Day) -> List<Reservation> {
-  claim if succeeds { calendar.is_never_double_booked(result) }
+  proved require sites.all_distinct(site => unicode.name_key(site.name))
+
+  spec given = sheet.read<ReservationRow>(text)
+  spec current = given.entries.filter(entry => entry.row.depart.day_number() >= today)
+
+  // The file is refused only if a row can't be read, or the bookings already break a rule.
+  claim succeeds
+    == (given.problems.is_empty() and are_sound(current, sites) and every entry in given.entries {
+      entry.row.arrive.day_number() < entry.row.depart.day_number()
+    })
+
+  // Each stay that isn't in the past becomes a reservation, in order, with all that its row says.
+  claim if succeeds {
+    result.size == current.size
+      and every at, party in result { is_reservation_for(current[at].row, sites, party) }
+  }
+
+  // Nobody's site looks free on a night that they have it, from last night on.
+  claim if succeeds {
+    every entry in given.entries {
+      every night in max(entry.row.arrive.day_number(), today - 1)..entry.row.depart.day_number() {
+        any party in result {
+          party.id == entry.row.id
+            and party.site < sites.size
+            and is_same_name(sites[party.site].name, entry.row.site)
+            and calendar.occupies(party, party.site, night)
+        }
+      }
+    }
+  }
+
+  // The bookings keep the rules as they are.
+  claim if succeeds {
+    calendar.is_never_double_booked(result) and every party in result {
+      party.site < sites.size and is_suitable(sites[party.site], party)
+    }
+  }
+
+  var file = sheet.read<ReservationRow>(text)
+  misdated = file.entries.filter(entry => not entry.row.has_a_night()).map(entry => Problem {
+    line: entry.line,
+    message: "{entry.row.id} has to depart after the day that it arrives",
+  })
+
+  prove misdated.is_empty() == every entry in given.entries { entry.row.has_a_night() }
+  file.entries.retain(entry => entry.row.has_a_night() and entry.row.depart.day_number() >= today)
+  prove if misdated.is_empty() { identical(file.entries, current) }
+  (reservations, conflicts) = reservations_for(file.entries, sites)
+  problems = file.problems + misdated + conflicts
+  if not problems.is_empty() { fail rejection(problems) }
+  reservations
+}
+
+fn ReservationRow.has_a_night(self) -> Bool { @arrive.day_number() < @depart.day_number() }
+
+fn reservations_for(
+  entries: [Entry<ReservationRow>],
+  sites: [Site],
+) -> (List<Reservation>, List<Problem>) {
+  proved require sites.all_distinct(site => unicode.name_key(site.name))
+  proved require every entry in entries { entry.row.has_a_night() }
+  claim result.1.is_empty() == are_sound(entries, sites)
+  claim if result.1.is_empty() {
+    result.0.size == entries.size
+      and calendar.is_never_double_booked(result.0)
+      and every at, party in result.0 {
+        is_reservation_for(entries[at].row, sites, party) and is_suitable(sites[party.site], party)
+      }
+  }
 
   var site_positions = Map<Text, Size>()
-  for at, site in sites { site_positions[unicode.name_key(site.name)] = at }
-
-  file = sheet.read<ReservationRow>(text)
-  var reservations = List<Reservation>(), lines = List<Int>(), lines_by_id = Map<Text, Int>()
-  var problems = file.problems
-  for Entry { line, row } in file.entries {
-    if row.depart <= row.arrive {
-      problems.push(Problem {
-        line,
-        message: "{row.id} has to depart after the day that it arrives",
-      })
-
-      continue
+  for at, site in sites {
+    invariant every index in 0..at {
+      site_positions.get(unicode.name_key(sites[index].name)) == index
     }
 
-    if row.depart.day_number() < today { continue }
+    invariant every key, index in site_positions {
+      index < at and unicode.name_key(sites[index].name) == key
+    }
+
+    site_positions[unicode.name_key(site.name)] = at
+  }
+
+  var reservations = List<Reservation>(), lines = List<Int>(), lines_by_id = Map<Text, Int>()
+  var problems = List<Problem>()
+  for at, Entry { line, row } in entries {
+    invariant every earlier in 0..at { lines_by_id.has(entries[earlier].row.id) }
+    invariant every id, _ in lines_by_id {
+      any earlier in 0..at { entries[earlier].row.id == id }
+    }
+
+    invariant if are_sound(entries, sites) { problems.is_empty() }
+    invariant if problems.is_empty() {
+      reservations.size == at and every index, party in reservations {
+        is_reservation_for(entries[index].row, sites, party)
+          and is_suitable(sites[party.site], party)
+          and every earlier in 0..index { entries[earlier].row.id != party.id }
+      }
+    }
+
     if lines_by_id.get(row.id) is some(first_line) {
       problems.push(Problem {
         line,
@@ -180,21 +300,28 @@ pub fn read_reservations(text: Str, sites: [Site], today: Day) -> List<Reservati
     }
 
     party = row.reservation(site)
-    for message in misfits(sites[site], party) { problems.push(Problem { line, message }) }
+    problems.extend(misfits(sites[site], party).map(message => Problem { line, message }))
     reservations.push(party)
     lines.push(line)
   }
 
-  for clash in calendar.clashes(reservations) {
+  problems.extend(calendar.clashes(reservations).map(clash => {
     first = reservations[clash.first]
     second = reservations[clash.second]
     night = time.Date.from_day_number(max(first.arrive, second.arrive))
-    problems.push(Problem {
+    Problem {
       line: lines[clash.second],
       message: "{second.id} and {first.id} both have site {sites[first.site].name} on {night}",
-    })
+    }
+  }))
+
+  prove if problems.is_empty() {
+    every second in 0..entries.size {
+      every first in 0..second { are_compatible(entries[first].row, entries[second].row) }
+    }
+  } by {
+    calendar.stays_are_apart(reservations)
   }
 
-  if not problems.is_empty() { fail rejection(problems) }
-  reservations
+  (reservations, problems)
 }
