@@ -37,6 +37,9 @@ pub fn offer(ground: Campground, placement: [Size]) -> Plan? {
   spec before = ground.reservations
   spec after = placed(before, placement)
 
+  claim never panics
+  claim terminates
+
   // A proposal is refused only if it breaks a rule.
   claim succeeds
     == (is_never_double_booked(after)
