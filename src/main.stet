@@ -39,6 +39,22 @@ fn report_problems(file: cli.File, rejected: input.Rejected) -> u8 {
 fn advice(ground: Campground) -> Text {
   proved require calendar.is_never_double_booked(ground.reservations)
 
+  // The plan that's shown is one that passed the check for these bookings.
+  claim before report.with_plan(shown_ground, shown_plan) {
+    shown_ground == ground and any plan.offer(checked, _) returned offered {
+      checked == ground and offered is some(found) and identical(found, shown_plan)
+    }
+  }
+
+  // No plan is shown only if the check offered none, and then every gap is listed.
+  claim before report.without_plan(shown_ground, gaps) {
+    shown_ground == ground and plan.offer returned none and every gap: calendar.Gap {
+      gaps.has(gap) == calendar.is_gap(ground.reservations, ground.today, gap)
+    }
+  }
+
+  claim report.with_plan returned result or report.without_plan returned result
+
   offered = plan.offer(ground, search.best_placement(ground)) catch _ {
     panic("the search proposed a plan that breaks a rule")
   }
@@ -50,6 +66,41 @@ fn advice(ground: Campground) -> Text {
 }
 
 fn main() -> u8 {
+  claim never uses files except [files.read]
+  claim never uses programs
+
+  // The advice is about the two files and the date that the command line gives.
+  claim before input.read_sites(text) {
+    any cli.read<Options>(_, _, _, _, _) returned options {
+      any io.read_text(path, _) returned contents {
+        path == options.sites.path() and contents == text
+      }
+    }
+  }
+
+  claim before input.read_reservations(text, _, _) {
+    any cli.read<Options>(_, _, _, _, _) returned options {
+      any io.read_text(path, _) returned contents {
+        path == options.reservations.path() and contents == text
+      }
+    }
+  }
+
+  claim before advice(ground) {
+    input.read_sites(_) returned ground.sites
+      and input.read_reservations(_, ground.sites, ground.today) returned ground.reservations
+      and any cli.read<Options>(_, _, _, _, _) returned options {
+        ground.today == options.today.day_number()
+      }
+  }
+
+  // Exit code 0 means that the advice was printed whole, and output that's lost gets 3.
+  claim if result == 0 {
+    any advice(_) returned text { io.printed() == text }
+  }
+
+  claim if io.with_stdout failed _ { result == 3 }
+
   options = cli.read<Options>("gapcloser") catch e { return cli.report(e) }
   (site_text, reservation_text) = {
     (io.read_text(options.sites.path()), io.read_text(options.reservations.path()))
