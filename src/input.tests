@@ -1,3 +1,6 @@
+import random
+import ./samples { random_ground }
+
 const site_rows = "site,max_length,hookups\nA1,30,water power\nTent,0,\n"
 const header = "id,site,arrive,depart,vehicle_length,hookups,guaranteed\n"
 
@@ -106,4 +109,122 @@ test "bookings that already break a rule are all listed, in the file's order" {
       "5: reservation R1 is already on line 2",
       "6: site Z9 isn't in the file of sites",
     ]
+}
+
+test "every spelling of a guarantee is understood" {
+  (cell, is_guaranteed) = each(
+    ("yes", true),
+    (" YES ", true),
+    ("true", true),
+    ("TRUE", true),
+    ("1", true),
+    ("no", false),
+    (" No ", false),
+    ("false", false),
+    ("FALSE", false),
+    ("0", false),
+  )
+
+  expect read("{header}R1,A1,2027-06-11,2027-06-12,0,,{cell}")[0].is_guaranteed == is_guaranteed
+}
+
+test "only the column of guests may be left out" {
+  row = "R1,A1,2027-06-11,2027-06-13,0,,no"
+  column = each("id", "site", "arrive", "depart", "vehicle_length", "hookups", "guaranteed")
+  renamed = header.trim().split(',').map(name => if name == column { "notes" } else { name })
+  expect read("{renamed.join(",")}\n{row}") fails Rejected { problems: [Problem { line: 1, .. }] }
+}
+
+test "a column that's there twice is refused, since the two could disagree" {
+  expect read("Guaranteed,{header}yes,R1,A1,2027-06-11,2027-06-13,0,,no") fails Rejected {
+    problems: [Problem { line: 1, .. }],
+  }
+}
+
+test "ids are compared with their case, and a past stay's id may be used again" {
+  expect problems_in([
+    "R1,A1,2027-06-01,2027-06-03,0,,no",
+    "R1,A1,2027-06-11,2027-06-13,0,,no",
+    "r1,A1,2027-06-13,2027-06-15,0,,no",
+  ]).is_empty()
+}
+
+test "a past stay still needs a readable row, with its dates in order" {
+  expect problems_in(["R1,A1,2027-06-01,2027-06-03,0,,", "R2,A1,2027-06-03,2027-06-01,0,,no"]) == [
+    "2: guaranteed: is empty, but must be true or false",
+    "3: R2 has to depart after the day that it arrives",
+  ]
+}
+
+test "a mistake is given its own line, past blank lines and cells with line breaks" {
+  expect problems_in([
+    "",
+    "R1,A1,2027-06-11,2027-06-14,0,\"water\npower\",no",
+    "R2,Z9,2027-06-11,2027-06-14,0,,no",
+    " , ,,,,,",
+    "R3,A1,2027-06-10,2027-06-12,0,,no",
+  ]) == ["5: site Z9 isn't in the file of sites", "7: R3 and R1 both have site A1 on 2027-06-11"]
+}
+
+test hookups_in {
+  "Water\tpower\r\n50AMP;sewer,wifi" => ["water", "power", "50amp", "sewer", "wifi"]
+  "30amp 50amp"                      => ["30amp", "50amp"]
+  "NONE"                             => []
+  "none water"                       => ["water"]
+  " ;, "                             => []
+}
+
+// Writes a table as people might, with its columns in any order and spaces around some cells.
+fn untidy_csv(rows: [List<Text>], edit rng: random.Rng) -> Text {
+  var columns = List.filled_by(rows[0].size, column => column), text = ""
+  rng.shuffle(edit columns)
+  for row in rows {
+    var cells = List<Text>()
+    for column in columns {
+      cell = if rng.chance(0.3) { " {row[column]} " } else { row[column] }
+      cells.push(if cell.has(',') or rng.chance(0.3) { "\"{cell}\"" } else { cell })
+    }
+
+    text.add(cells.join(",") + if rng.chance(0.5) { "\r\n" } else { "\n" })
+    if rng.chance(0.1) { text.add(",".repeat(columns.size - 1) + "\n") }
+  }
+
+  text
+}
+
+test "a campground that's written out reads back, less its past stays" (
+  seed: u64,
+  today: samples.SmallDay,
+) {
+  var ground = random_ground(seed, 4, 14), rng = random.new(seed)
+  var site_table: List<List<Text>> = [["Site", "max_length", "HOOKUPS", "notes"]]
+  for edit site in ground.sites {
+    site.name = "Loop {site.name}"
+    site.max_length += 0.25
+    site.hookups.push("water")
+    site_table.push([site.name, "{site.max_length}", site.hookups.join(", "), "shady"])
+  }
+
+  var party_table: List<List<Text>> = [
+    ["id", "guest", "site", "arrive", "depart", "vehicle_length", "hookups", "guaranteed"],
+  ]
+  for edit party in ground.reservations {
+    party.guest = "Núñez, party of {party.arrive}"
+    if rng.chance(0.5) { party.hookups.push("water") }
+    party_table.push([
+      party.id,
+      party.guest,
+      ground.sites[party.site].name.upper_ascii(),
+      "{time.Date.from_day_number(party.arrive)}",
+      "{time.Date.from_day_number(party.depart)}",
+      "{party.vehicle_length}",
+      party.hookups.join(";").upper_ascii(),
+      if party.is_guaranteed { "yes" } else { "no" },
+    ])
+  }
+
+  sites = read_sites(untidy_csv(site_table, edit rng))
+  expect sites == ground.sites
+  expect read_reservations(untidy_csv(party_table, edit rng), sites, today)
+    == ground.reservations.filter(party => party.depart >= today)
 }

@@ -119,6 +119,20 @@ test "a missing file or a bad command line has exit code 2" with scenarios {
   })
 }
 
+test "a file that isn't UTF-8 has exit code 2" with scenarios {
+  with_bookings([], () => {
+    write_file("bookings.csv", concat([
+      header,
+      "R1,Jos",
+      [0xe9],
+      ",A1,2027-06-11,2027-06-13,0,,no",
+    ]))
+    outcome = run_command(command)
+    expect outcome.exit_code == 2 and outcome.stdout == ""
+    expect outcome.stderr.starts_with("gapcloser: \"bookings.csv\": ")
+  })
+}
+
 test "a reader that goes away ends the tool with 141" with scenarios {
   with_bookings([], () => {
     process = start_command(command)
