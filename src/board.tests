@@ -33,15 +33,28 @@ test "a party isn't put on a site that doesn't suit it" {
   expect board.placement == [0, 3]
 }
 
+test "both parties beside a gap are found, if it's tonight or later" {
+  var ground = ground_with([stay(1, 4, 6), stay(0, 1, 3), stay(1, 6, 8), stay(1, 1, 3)])
+  ground.today = each(2, 3, 4)
+  expected: List<Size> = if ground.today <= 3 { [3, 0] } else { [] }
+  expect Board(ground).parties_beside_gaps() == expected
+}
+
 data Step { sites: List<samples.SmallSite>, from: SmallDay, nights: SmallDay }
 
 test "no step double-books a site or adds to the cost" (
   bookings: [Booking; 12],
   steps: List<Step>,
   gap_cost: Nights,
+  drawn_today: SmallDay,
 ) {
-  ground = ground_with(samples.first_come(bookings.map(booking => booking.reservation())))
-  var board = Board(ground), cost = gap_cost * model.gaps(ground.reservations, 0).size
+  today = each(0, drawn_today)
+  ground = Campground {
+    ..ground_with(samples.first_come(bookings.map(booking => booking.reservation()))),
+    today,
+  }
+
+  var board = Board(ground), cost = gap_cost * model.gaps(ground.reservations, today).size
   for step in steps {
     window = Window { from: step.from, to: step.from + step.nights }
     sites = Set.of(step.sites.map(site => Size(site))).keys()
@@ -49,7 +62,7 @@ test "no step double-books a site or adds to the cost" (
 
     placed = model.placed(ground, board.placement)
     expect not model.is_double_booked(placed)
-    new_cost = gap_cost * model.gaps(placed, 0).size + model.move_count(ground, board.placement)
+    new_cost = gap_cost * model.gaps(placed, today).size + model.move_count(ground, board.placement)
     expect if is_cheaper { new_cost < cost } else { new_cost == cost }
     cost = new_cost
   }

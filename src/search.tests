@@ -1,6 +1,6 @@
 import ./campground { Reservation, Site }
 import ./model
-import ./samples { guaranteed, plain_site, random_ground, stay }
+import ./samples { SmallDay, guaranteed, plain_site, random_ground, stay }
 
 type SmallCount = Int where 0 <= it <= 3
 
@@ -17,12 +17,27 @@ test "a small campground gets the fewest gaps, and then the fewest moves" (
 
 test "a gap is worth closing however many parties that moves" {
   // The stays on the two sites overlap like bricks, so one can only move if they all do.
+  party_count = each(20, 300)
   var reservations: List<Reservation> = [guaranteed(0, 1, 3)]
-  for day in 4..24 by 2 { reservations.push(stay(0, day, day + 2)) }
-  for day in 5..25 by 2 { reservations.push(stay(1, day, day + 2)) }
+  for day in 4..4 + party_count by 2 { reservations.push(stay(0, day, day + 2)) }
+  for day in 5..5 + party_count by 2 { reservations.push(stay(1, day, day + 2)) }
 
   ground = Campground { sites: [plain_site("A"), plain_site("B")], reservations, today: 0 }
-  expect model.score(ground, best_placement(ground)) == (0, 20)
+  expect model.score(ground, best_placement(ground)) == (0, party_count)
+}
+
+test "five sites are solved all at once, at any date, with no sampling" {
+  // The party after the gap only fits the next site, and so does each party that's in the way.
+  today = each(0, -719_528, 2_932_890)
+  var sites = List.filled_by(5, number => plain_site("{number}"))
+  var reservations: List<Reservation> = [guaranteed(0, today + 1, today + 3)]
+  for site in 0..4 {
+    for suitable in [site, site + 1] { sites[suitable].hookups.push("kind {site}") }
+    reservations.push(Reservation { ..stay(site, today + 4, today + 6), hookups: ["kind {site}"] })
+  }
+
+  expect best_placement(Campground { sites, reservations, today }, tries_per_pass: 0)
+    == [0, 1, 2, 3, 4]
 }
 
 test "a chain of moves is found among many sites" {
@@ -46,9 +61,7 @@ test "a large campground's plan keeps the rules and closes most gaps" {
   expect best_placement(ground, tries_per_pass: 50) == placement
 }
 
-test "even with no sampling, no single move would improve the plan" {
-  ground = random_ground(u64(each(0..20)), 7, 16)
-  placement = best_placement(ground, tries_per_pass: 0)
+fn expect_no_better_move(ground: Campground, placement: [Size]) {
   expect model.is_allowed(ground, placement)
 
   score = model.score(ground, placement)
@@ -61,9 +74,58 @@ test "even with no sampling, no single move would improve the plan" {
   }
 }
 
+test "even with no sampling, no single move would improve the plan" {
+  ground = random_ground(u64(each(0..20)), 7, 16)
+  expect_no_better_move(ground, best_placement(ground, tries_per_pass: 0))
+}
+
+test "no single move would improve the plan, whatever the day" (
+  seed: u64,
+  today: SmallDay,
+  tries_per_pass: SmallCount,
+) {
+  ground = Campground { ..random_ground(seed, 6, 20), today }
+  expect_no_better_move(ground, best_placement(ground, tries_per_pass))
+}
+
+test "a sweep sends back a party that has no reason to move" {
+  ground = Campground {
+    sites: [plain_site("A"), plain_site("B")],
+    reservations: [stay(0, 1, 3), stay(0, 4, 6)],
+    today: 0,
+  }
+
+  var board = Board(ground)
+  expect sweep(edit board, 2) and board.moved_parties().size == 1
+
+  // Now that a gap costs nothing, the move is a waste.
+  expect sweep(edit board, 0) and board.placement == [0, 0]
+}
+
+test "the sweep is repeated until it gains nothing" {
+  // The gap on site 0 can only be closed by a move to site 1, whose party has to leave first.
+  var sites = List.filled_by(6, number => plain_site("{number}"))
+  for site in [0, 1] { sites[site].hookups.push("water") }
+  for site in [1, 2] { sites[site].hookups.push("power") }
+  reservations: List<Reservation> = [
+    guaranteed(0, 1, 3),
+    Reservation { ..stay(0, 4, 6), hookups: ["water"] },
+    Reservation { ..stay(1, 3, 7), hookups: ["power"] },
+    guaranteed(1, 1, 2),
+  ]
+
+  expect best_placement(Campground { sites, reservations, today: 0 }, tries_per_pass: 0)
+    == [0, 1, 2, 1]
+}
+
 test "a gap can be filled by a one-night stay from another site" {
   sites = List.filled_by(30, number => plain_site("{number}"))
-  reservations: List<Reservation> = [guaranteed(0, 1, 3), guaranteed(0, 4, 6), stay(17, 3, 4)]
+  (site, other) = each((0, 17), (17, 0), (0, 29))
+  reservations: List<Reservation> = [
+    guaranteed(site, 1, 3),
+    guaranteed(site, 4, 6),
+    stay(other, 3, 4),
+  ]
   expect best_placement(Campground { sites, reservations, today: 0 }, tries_per_pass: 0)
-    == [0, 0, 0]
+    == [site, site, site]
 }
