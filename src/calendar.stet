@@ -138,7 +138,6 @@ pub fn gaps(reservations: [Reservation], today: Day) -> Set<Gap> {
     }))
 
     proof gap_after(reservations, today, party)
-    proof departures_differ(reservations)
     if party.depart >= today
         and not arrivals.has((party.site, Int(party.depart)))
         and arrivals.has((party.site, party.depart + 1)) {
@@ -160,24 +159,6 @@ proof fn gap_after(reservations: [Reservation], today: Day, party: Reservation) 
     == (party.depart >= today
       and not has_arrival(reservations, party.site, party.depart)
       and has_arrival(reservations, party.site, party.depart + 1))
-
-  prove occupies(party, party.site, party.depart - 1)
-  prove every other in reservations {
-    if occupies(other, party.site, party.depart) {
-      not occupies(other, party.site, party.depart - 1)
-    }
-  }
-
-  prove is_booked(reservations, party.site, party.depart)
-    == has_arrival(reservations, party.site, party.depart)
-}
-
-// Two parties that left one site on the same day would have shared their last night.
-proof fn departures_differ(reservations: [Reservation]) {
-  require is_never_double_booked(reservations)
-  claim reservations.all_distinct(party => (party.site, party.depart))
-
-  prove every party in reservations { occupies(party, party.site, party.depart - 1) }
 }
 
 // With no double bookings, of any two parties on a site, one has left by the day that the other
