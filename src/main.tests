@@ -80,6 +80,36 @@ test "a plan shows its moves, and the gaps that it closes, creates and leaves" w
   })
 }
 
+const example_sites: [u8] = embed "../example/sites.csv"
+const example_bookings: [u8] = embed "../example/reservations.csv"
+
+test "the example gets the plan that README.md shows" with scenarios {
+  with_bookings([], () => {
+    write_file("sites.csv", example_sites)
+    write_file("bookings.csv", example_bookings)
+    expect run_command(command) == CommandResult {
+      stdout: """
+        Moving 2 parties takes the one-night gaps from 3 to 1.
+
+        Moves, to be made all together (2):
+          Reservation  Arrive      Depart      From  To  Guest
+          R2           2027-06-14  2027-06-17  A1    A2  Bo Diaz
+          R4           2027-06-15  2027-06-18  A2    A1  Di Shah
+
+        Gaps closed (2):
+          Night       Site
+          2027-06-13  A1
+          2027-06-14  A2
+
+        Gaps that remain (1):
+          Night       Site
+          2027-06-13  T1
+
+        """,
+    }
+  })
+}
+
 test "dates at the end of the calendar, and a stay of thousands of years" with scenarios {
   rows = ["R1,Ann,A1,2020-01-01,9999-12-28,0,,no", "R2,Bo,A1,9999-12-29,9999-12-31,0,,no"]
   with_bookings(rows, () => {
