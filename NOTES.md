@@ -17,6 +17,9 @@
 4. A guaranteed booking never moves, and nor does a guest who has already arrived.
 5. A plan is offered only if it leaves fewer one-night gaps overall, counting any that it creates.
 6. The gaps that are shown as closed, created and remaining are the real ones, and none is left out.
+7. The moves that are shown are the plan's own, each once.
+8. No site, and no stay that ends today or later, is lost or altered as the files are read.
+9. Files that keep the rules are accepted, and a proposal that keeps them and has fewer gaps is offered.
 
 ## Other rules
 - "Fewer people" is counted in parties, since the files don't give a party's size. One gap fewer is
@@ -25,6 +28,7 @@
   So it may name a site that no longer exists.
 - A blank length or guarantee is refused, and never taken for 0 or "no". `true`, `false`, `1` and `0`
   will also do for a guarantee.
+- A file that has two columns of the same name is refused, even if neither is used.
 - Two sites can't share a name, and two reservations that aren't in the past can't share an id. A
   group that has several sites needs an id for each.
 - Column, site and hookup names are compared without regard to case or the spaces around them. Ids are

@@ -46,7 +46,7 @@ fn advice(ground: Campground) -> Text {
     }
   }
 
-  // No plan is shown only if the check offered none, and then every gap is listed.
+  // The bookings are left alone only if the check offered no plan, and then every gap is listed.
   claim before report.without_plan(shown_ground, gaps) {
     shown_ground == ground and plan.offer returned none and every gap: calendar.Gap {
       gaps.has(gap) == calendar.is_gap(ground.reservations, ground.today, gap)

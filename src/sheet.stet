@@ -9,6 +9,7 @@ pub data Entry<Row> { line: Int, row: Row }
 // The rows that could be read, and what's wrong with the rest of the file.
 pub data Sheet<Row> { entries: List<Entry<Row>>, problems: List<Problem> }
 
+// Only a column that has no bearing on the plan may be left out.
 const cell_options = csv.RecordOptions { allow_missing: ["guest"], trim_cells: true }
 
 spec fn is_filled_in(cells: [List<u8>]) -> Bool {
