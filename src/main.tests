@@ -139,6 +139,17 @@ test "a mistake in either file is reported with its line, and exit code 1" with 
   })
 }
 
+test "a party that needs a sewer isn't sent to a site that says it has none" with scenarios {
+  rows = ["R1,Ann,A1,2027-06-09,2027-06-13,0,,no", "R2,Bo,A1,2027-06-14,2027-06-16,0,sewer,no"]
+  with_bookings(rows, () => {
+    write_file("sites.csv", "site,max_length,hookups\nA1,40,sewer\nA2,40,\"water, no sewer\"\n")
+    expect run_command(command) == CommandResult {
+      exit_code: 1,
+      stderr: "gapcloser: sites.csv, line 3: hookups: can't say what's missing, so leave that out\n",
+    }
+  })
+}
+
 test "a missing file or a bad command line has exit code 2" with scenarios {
   with_bookings([], () => {
     expect run_command("sites.csv x --today 2027-06-10")
