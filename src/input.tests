@@ -174,6 +174,53 @@ test hookups_in {
   " ;, "                             => []
 }
 
+// Some of these only look like a denial.
+const hookup_names: List<Text> = ["water", "sewer", "50amp", "north-tap", "volcano", "non-potable"]
+
+// Ways to write that the hookup X is missing.
+const denials: List<Text> = [
+  "no X",
+  "NO X",
+  "not X",
+  "without X",
+  "w/o X",
+  "X none",
+  "X (no)",
+  "X - not working",
+  "(no X here)",
+  "no: X",
+  "shade/no X",
+  "shade\u{2014}no X",
+]
+
+test "a cell is read as just the hookups that its writer meant, or else refused" (seed: u64) {
+  var rng = random.new(seed), meant = List<Text>(), phrases = List<Text>()
+  for name in hookup_names {
+    if rng.chance(0.4) {
+      meant.push(name)
+      phrases.push(name)
+    } else if rng.chance(0.2) {
+      phrases.push(denials[rng.below(denials.size)].replace("X", name))
+    }
+  }
+
+  cell = phrases.join(each(" ", ", ", ";"))
+  {
+    hookups = if each(true, false) {
+      read_sites("site,max_length,hookups\nA1,30,\"{cell}\"")[0].hookups
+    } else {
+      // This site has every word, so that only the reading of the cell can refuse the party.
+      sites = [Site { name: "A1", max_length: 30, hookups: hookups_in(cell) }]
+      row = "R1,A1,2027-06-11,2027-06-13,0,\"{cell}\",no"
+      read_reservations(header + row, sites, day("2027-06-10"))[0].hookups
+    }
+
+    expect hookups == meant
+  } catch _ {
+    expect phrases != meant  // A plain list is never refused.
+  }
+}
+
 // Writes a table as people might, with its columns in any order and spaces around some cells.
 fn untidy_csv(rows: [List<Text>], edit rng: random.Rng) -> Text {
   var columns = List.filled_by(rows[0].size, column => column), text = ""
