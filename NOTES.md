@@ -35,6 +35,8 @@
   compared with their case.
 - Hookups are separated by spaces, commas or semicolons, and `none` means none. One doesn't stand in
   for another, so a site that offers both 30amp and 50amp has to list both.
+- A cell of hookups is refused, in either file, if it has `no`, `not`, `none`, `without` or `w/o` among
+  other words.
 - A stay of one night is accepted, and may be moved to fill a gap.
 - Moves are listed by arrival date, and then in the order of the file of reservations. Gaps are listed
   by night, and then in the order of the file of sites.

@@ -11,8 +11,11 @@ pub data Rejected { problems: List<Problem> }
 
 type Name = Text where not it.is_blank(), "can't be blank"
 
+// Each word is taken for a hookup, so "no sewer" would be read as having one.
+type HookupCell = Text where not has_denial(it), "can't say what's missing, so leave that out"
+
 // No cell that restricts a move has a default, so a blank length or guarantee is refused.
-data SiteRow { site: Name, max_length: Length, hookups: Text }
+data SiteRow { site: Name, max_length: Length, hookups: HookupCell }
 
 data ReservationRow {
   id: Name,
@@ -21,7 +24,7 @@ data ReservationRow {
   arrive: time.Date,
   depart: time.Date,
   vehicle_length: Length,
-  hookups: Text,
+  hookups: HookupCell,
   guaranteed: Bool,
 }
 
@@ -29,6 +32,24 @@ SiteRow is csv.Csv
 ReservationRow is csv.Csv
 
 const hookup_separators = ascii_set(" \t\r\n,;")
+
+const punctuation = ascii_set_where(c => not c.is_letter() and not c.is_digit())
+const denying_words: List<Text> = ["no", "not", "none", "without", "w/o"]
+
+// This is true of "(no)" and "power/no", but not of "volcano" or "no-pets".
+fn ends_in_denial(word: Str) -> Bool {
+  key = unicode.name_key(word.trim_chars(punctuation))
+  denying_words.any(denial => {
+    before = key.strip_suffix(denial) else return false
+    not (before.bytes.last() is some(byte) and byte.is_letter())
+  })
+}
+
+// A word that's alone in its cell, such as "none", has nothing to deny.
+fn has_denial(cell: Str) -> Bool {
+  words = cell.split_in(hookup_separators).filter(word => not word.is_blank())
+  words.size > 1 and words.any(word => ends_in_denial(word))
+}
 
 fn hookups_in(cell: Str) -> List<Text> {
   // Every word but "none" is a hookup, and none is made up.

@@ -174,6 +174,13 @@ test hookups_in {
   " ;, "                             => []
 }
 
+test has_denial {
+  " None; "       => false
+  "water no-pets" => false
+  "none water"    => true
+  "no hookups"    => true
+}
+
 // Some of these only look like a denial.
 const hookup_names: List<Text> = ["water", "sewer", "50amp", "north-tap", "volcano", "non-potable"]
 
