@@ -12,6 +12,8 @@ from datetime import date, timedelta
 TODAY = date(2027, 6, 10)
 NIGHT = timedelta(1)
 HOOKUPS = ["", "power", "water power", "water power sewer"]
+MIXED_SITES = dict(lengths=[20, 30, 45], hookups=HOOKUPS)
+ALIKE_SITES = dict(lengths=[45], hookups=HOOKUPS[-1:])
 
 
 def nights(party):
@@ -23,11 +25,11 @@ def suits(site, party):
             and set(party["hookups"].split()) <= set(site["hookups"].split()))
 
 
-def make_season(site_count, day_count):
+def make_season(site_count, day_count, lengths, hookups):
     """Takes requests in no order, as a campground does, and gives each a site that's free."""
     rng = random.Random(site_count)
-    sites = {f"S{n}": dict(site=f"S{n}", max_length=rng.choice([20, 30, 45]),
-                           hookups=rng.choice(HOOKUPS)) for n in range(site_count)}
+    sites = {f"S{n}": dict(site=f"S{n}", max_length=rng.choice(lengths),
+                           hookups=rng.choice(hookups)) for n in range(site_count)}
     names, parties, booked = list(sites), {}, set()
     for number in range(site_count * day_count // 4):
         arrive = TODAY + NIGHT * rng.randrange(-10, day_count)
@@ -71,8 +73,8 @@ def rows_under(title, output):
     return [tuple(line.split()) for line in found[1].splitlines()] if found else []
 
 
-def check_season(site_count, day_count):
-    sites, parties = make_season(site_count, day_count)
+def check_season(site_count, day_count, kind=MIXED_SITES):
+    sites, parties = make_season(site_count, day_count, **kind)
     save("sites.csv", sites)
     save("reservations.csv", parties)
     command = [os.environ["PROGRAM"], "sites.csv", "reservations.csv", "--today", str(TODAY)]
@@ -103,10 +105,12 @@ def check_season(site_count, day_count):
     return len(before), len(after), len(moves)
 
 
-check_season(5, 365)
-check_season(15, 120)
+if __name__ == "__main__":
+    check_season(5, 365)
+    check_season(15, 120)
+    check_season(15, 120, ALIKE_SITES)
 
-# With this many sites, a working search closes nearly every gap, at about a move each.
-gaps_before, gaps_after, move_count = check_season(200, 365)
-assert gaps_after < gaps_before * 0.1
-assert move_count < (gaps_before - gaps_after) * 1.1
+    # With this many sites, a working search closes nearly every gap, at about a move each.
+    gaps_before, gaps_after, move_count = check_season(200, 365)
+    assert gaps_after < gaps_before * 0.1
+    assert move_count < (gaps_before - gaps_after) * 1.1

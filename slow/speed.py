@@ -1,0 +1,28 @@
+#!/usr/bin/env python3
+"""Times the built program on a year's bookings for 500 sites, and checks the plans.
+
+The limit is for a machine like the one that README.md's times came from, so the gate doesn't run
+this. Run it as `PROGRAM=$PWD/tmp/main slow/speed.py`.
+"""
+import os
+import sys
+import tempfile
+from pathlib import Path
+
+sys.dont_write_bytecode = True
+sys.path.insert(0, str(Path(__file__).resolve().parent.parent / "test"))
+from season import ALIKE_SITES, check_season
+
+MAX_SECONDS = 80
+
+
+def cpu_seconds(kind):
+    start = os.times().children_user
+    check_season(500, 365, kind)
+    return os.times().children_user - start
+
+
+with tempfile.TemporaryDirectory() as folder:
+    os.chdir(folder)
+    seconds = cpu_seconds(ALIKE_SITES)
+    assert seconds < MAX_SECONDS, f"sites that are alike took {seconds:.0f} s"
