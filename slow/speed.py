@@ -11,9 +11,17 @@ from pathlib import Path
 
 sys.dont_write_bytecode = True
 sys.path.insert(0, str(Path(__file__).resolve().parent.parent / "test"))
-from season import ALIKE_SITES, check_season
+from season import ALIKE_SITES, HOOKUPS, MIXED_SITES, check_season
 
 MAX_SECONDS = 80
+
+# The more sites that a party could have, the more arrangements there are to compare.
+KINDS = {
+    "mixed": MIXED_SITES,
+    "of many lengths": dict(lengths=range(20, 46), hookups=HOOKUPS),
+    "of two lengths": dict(lengths=[20, 45], hookups=HOOKUPS[-1:]),
+    "alike": ALIKE_SITES,
+}
 
 
 def cpu_seconds(kind):
@@ -24,5 +32,7 @@ def cpu_seconds(kind):
 
 with tempfile.TemporaryDirectory() as folder:
     os.chdir(folder)
-    seconds = cpu_seconds(ALIKE_SITES)
-    assert seconds < MAX_SECONDS, f"sites that are alike took {seconds:.0f} s"
+    seconds = {name: round(cpu_seconds(kind)) for name, kind in KINDS.items()}
+
+print("seconds for sites that are", seconds)
+assert max(seconds.values()) < MAX_SECONDS, f"that's over the limit of {MAX_SECONDS} s"
