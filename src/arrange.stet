@@ -20,8 +20,14 @@ pub data Stay {
 // Stands for any day that's too far back to leave a gap.
 const long_ago = Int.min_value()
 
+// The day on which each lane falls empty.
+type EmptyFrom = [Int; max_lanes]
+
 // An arrangement of the stays so far.
-data Partial { empty_from: [Int; max_lanes], cost: Int, last_choice: Size? }
+data Partial { cost: Int, last_choice: Size? }
+
+// Any real arrangement is cheaper than this.
+const unreached = Partial { cost: Int.max_value(), last_choice: none }
 
 data Choice { lane: Lane, previous: Size? }
 
@@ -30,17 +36,16 @@ data Choice { lane: Lane, previous: Size? }
 pub fn cheapest(stays: [Stay], today: Day, gap_cost: Size) -> List<Lane>? {
   require every at in 1..stays.size { stays[at - 1].arrive <= stays[at].arrive }
 
-  var partials: List<Partial> = [
-    Partial { empty_from: [long_ago; max_lanes], cost: 0, last_choice: none },
-  ]
-  var extended = List<Partial>(), choices = List<Choice>()
+  var partials = Map<EmptyFrom, Partial>(), extended = Map<EmptyFrom, Partial>()
+  partials[[long_ago; max_lanes]] = Partial { cost: 0, last_choice: none }
+  var choices = List<Choice>()
   for at, stay in stays {
     next_arrival = stays.get(at + 1)?.arrive else Int.max_value()
-    for partial in partials {
+    for before, partial in partials {
       for lane in 0..max_lanes {
-        if not stay.allowed[lane] or partial.empty_from[lane] > stay.arrive { continue }
+        if not stay.allowed[lane] or before[lane] > stay.arrive { continue }
 
-        var cost = partial.cost, empty_from = partial.empty_from
+        var cost = partial.cost, empty_from = copy before
         if stay.booked != lane { cost += 1 }
         if empty_from[lane] == stay.arrive - 1 and empty_from[lane] >= today { cost += gap_cost }
         empty_from[lane] = stay.depart
@@ -48,11 +53,10 @@ pub fn cheapest(stays: [Stay], today: Day, gap_cost: Size) -> List<Lane>? {
           if day < next_arrival - 1 { day = long_ago }
         }
 
-        rival = extended.find_where(other => other.empty_from == empty_from)
-        if rival is some(index) and extended[index].cost <= cost { continue }
-        candidate = Partial { empty_from, cost, last_choice: choices.size }
+        edit best = extended.get_or_insert(empty_from, unreached)
+        if best.cost <= cost { continue }
+        best = Partial { cost, last_choice: choices.size }
         choices.push(Choice { lane, previous: partial.last_choice })
-        if rival is some(index) { extended[index] = candidate } else { extended.push(candidate) }
       }
     }
 
@@ -60,7 +64,7 @@ pub fn cheapest(stays: [Stay], today: Day, gap_cost: Size) -> List<Lane>? {
     extended.clear()
   }
 
-  best = try partials.min_by(partial => partial.cost)
+  best = try partials.values().min_by(partial => partial.cost)
   lanes_chosen(choices, best.last_choice)
 }
 
