@@ -166,6 +166,10 @@ test "a mistake is given its own line, past blank lines and cells with line brea
   ]) == ["5: site Z9 isn't in the file of sites", "7: R3 and R1 both have site A1 on 2027-06-11"]
 }
 
+test "a missing column is given the header's line, past blank lines" {
+  expect site_problems("\n\r\nsite,hookups\nA1,\n") == ["3: there's no column named max_length"]
+}
+
 test hookups_in {
   "Water\tpower\r\n50AMP;sewer,wifi" => ["water", "power", "50amp", "sewer", "wifi"]
   "30amp 50amp"                      => ["30amp", "50amp"]
