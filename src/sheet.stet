@@ -35,7 +35,7 @@ pub fn read<Row: csv.Csv + Owned>(text: Str) -> Sheet<Row> {
     reader.rename_columns(name => unicode.name_key(name))
     for column in csv.column_names<Row>() {
       if reader.names.has(column) or cell_options.allow_missing.has(column) { continue }
-      problems.push(Problem { line: 1, message: "there's no column named {column}" })
+      problems.push(Problem { line: reader.line, message: "there's no column named {column}" })
     }
 
     if not problems.is_empty() { return Sheet { entries, problems } }
