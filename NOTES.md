@@ -3,12 +3,26 @@
 ## Open questions about the spec
 - **Has a party that's due today "already arrived"?** The files don't say who has checked in, so the
   program takes the safe side, and never moves a party that's due today or earlier.
+- **Is a second booking that extends a stay part of that stay?** Each reservation is its own party,
+  since a guest's name is optional and needn't be unique. So a guest who is on a site now, and has a
+  second booking there from the day that the first ends, can be moved on that day. Marking the second
+  as guaranteed prevents it. The alternative is to join such bookings when the names match.
+- **Should hookups come from a fixed list?** Any word is a hookup, so a site marked `sewer broken` or
+  `non-potable water` can be given to a party that needs a sewer or water. Only plain denials, such as
+  `no sewer`, are refused. A fixed list would refuse every remark, and any unusual hookup too.
+- **Should a cell be allowed to span lines?** CSV allows it, for notes. But in a file that's typed by
+  hand, two stray `"` in one column, such as ditto marks, make one cell of all the rows between them.
+  Those bookings are then unseen, and a party can be moved onto one. Refusing such cells would prevent
+  that, and would also refuse exports with notes of several lines.
 - **Is tonight a gap if the site was empty last night too, and is booked tomorrow?** That night can't
   be sold either, but the spec speaks of a night *between bookings*, so it isn't counted. A plan can
   therefore close a gap tonight by moving tomorrow's arrival to such a site, which gains nothing.
 - **What if the bookings already break a rule,** with a site booked twice or a party on a site that
   doesn't suit it? The program lists the problems and offers no plan, since the manager has to decide
-  who gives way.
+  who gives way. That includes a party that has arrived, or leaves today, which no plan could move.
+- **Is it worth moving a long stay?** With more than five sites, the search looks two weeks to either
+  side of a party that's beside a gap. It can miss a simple swap with a month's stay that runs beyond
+  that, and then say that no plan was found. Looking further would take longer.
 
 ## Rules that must always hold
 1. Every party keeps its dates, and spends its whole stay on one site.
@@ -26,8 +40,10 @@
   worth any number of moves.
 - A stay that ended before today needs a readable row, with its dates in order, and is then ignored.
   So it may name a site that no longer exists.
-- A blank length or guarantee is refused, and never taken for 0 or "no". `true`, `false`, `1` and `0`
-  will also do for a guarantee.
+- A blank length or guarantee is refused, and never taken for 0 or "no". `y`, `n`, `true`, `false`,
+  `t`, `f`, `on`, `off`, `1` and `0` will also do for a guarantee.
+- An empty line is skipped, and so is a full row of blank cells. Any other row with too few or too many
+  cells is refused, even a line of spaces. Rows below that, or below a misplaced quote, aren't checked.
 - A file that has two columns of the same name is refused, even if neither is used.
 - Two sites can't share a name, and two reservations that aren't in the past can't share an id. A
   group that has several sites needs an id for each.

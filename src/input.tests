@@ -117,11 +117,17 @@ test "every spelling of a guarantee is understood" {
     (" YES ", true),
     ("true", true),
     ("TRUE", true),
+    ("y", true),
+    ("t", true),
+    ("on", true),
     ("1", true),
     ("no", false),
     (" No ", false),
     ("false", false),
     ("FALSE", false),
+    ("n", false),
+    ("f", false),
+    ("off", false),
     ("0", false),
   )
 
