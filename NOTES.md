@@ -1,15 +1,10 @@
 # Notes
 
 ## Open questions about the spec
-- **Has a party that's due today "already arrived"?** The files don't say who has checked in, so the
-  program takes the safe side, and never moves a party that's due today or earlier.
 - **Is a second booking that extends a stay part of that stay?** Each reservation is its own party,
   since a guest's name is optional and needn't be unique. So a guest who is on a site now, and has a
   second booking there from the day that the first ends, can be moved on that day. Marking the second
   as guaranteed prevents it. The alternative is to join such bookings when the names match.
-- **Should hookups come from a fixed list?** Any word is a hookup, so a site marked `sewer broken` or
-  `non-potable water` can be given to a party that needs a sewer or water. Only plain denials, such as
-  `no sewer`, are refused. A fixed list would refuse every remark, and any unusual hookup too.
 - **Should a cell be allowed to span lines?** CSV allows it, for notes. But in a file that's typed by
   hand, two stray `"` in one column, such as ditto marks, make one cell of all the rows between them.
   Those bookings are then unseen, and a party can be moved onto one. Refusing such cells would prevent
@@ -17,9 +12,6 @@
 - **Is tonight a gap if the site was empty last night too, and is booked tomorrow?** That night can't
   be sold either, but the spec speaks of a night *between bookings*, so it isn't counted. A plan can
   therefore close a gap tonight by moving tomorrow's arrival to such a site, which gains nothing.
-- **What if the bookings already break a rule,** with a site booked twice or a party on a site that
-  doesn't suit it? The program lists the problems and offers no plan, since the manager has to decide
-  who gives way. That includes a party that has arrived, or leaves today, which no plan could move.
 - **Is it worth moving a long stay?** With more than five sites, the search looks two weeks to either
   side of a party that's beside a gap. It can miss a simple swap with a month's stay that runs beyond
   that, and then say that no plan was found. Looking further would take longer.
@@ -36,6 +28,9 @@
 9. Files that keep the rules are accepted, and a proposal that keeps them and has fewer gaps is offered.
 
 ## Other rules
+- A party that's due today counts as arrived, since the files don't say who has checked in.
+- Bookings that already break a rule, with a site booked twice or a party on a site that doesn't suit
+  it, are refused. That goes even for a guest who has arrived, or leaves today.
 - "Fewer people" is counted in parties, since the files don't give a party's size. One gap fewer is
   worth any number of moves.
 - A stay that ended before today needs a readable row, with its dates in order, and is then ignored.
@@ -51,6 +46,7 @@
   compared with their case.
 - Hookups are separated by spaces, commas or semicolons, and `none` means none. One doesn't stand in
   for another, so a site that offers both 30amp and 50amp has to list both.
+- There's no fixed list of hookups. Any word is one, even in a remark such as `sewer broken`.
 - A cell of hookups is refused, in either file, if it has `no`, `not`, `none`, `without` or `w/o` among
   other words.
 - A stay of one night is accepted, and may be moved to fill a gap.
