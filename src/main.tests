@@ -150,6 +150,53 @@ test "a party that needs a sewer isn't sent to a site that says it has none" wit
   })
 }
 
+test "ditto marks that would hide a booking are refused" with scenarios {
+  rows = [
+    "R1,Ann Lee,A1,2027-06-08,2027-06-13,20,,no",
+    "R2,Bo Diaz,A1,2027-06-14,2027-06-17,20,,no",
+    "R3,\",A2,2027-06-14,2027-06-17,20,,yes",
+    "R4,\",A2,2027-06-25,2027-06-28,20,,yes",
+  ]
+  with_bookings(rows, () => {
+    expect run_command(command) == CommandResult {
+      exit_code: 1,
+      stderr: "gapcloser: bookings.csv, line 4: a quoted cell spans lines and could hide a row, so"
+        + " remove the stray quote marks, or put the cell on one line\n",
+    }
+  })
+}
+
+test "a note may span lines if it has fewer commas than the header" with scenarios {
+  with_bookings([], () => {
+    bookings = """
+      id,guest,site,arrive,depart,vehicle_length,hookups,guaranteed,notes
+      R1,Ann Lee,A1,2027-06-08,2027-06-13,20,,no,"Bringing a dog, a cat, bikes, a canoe,
+      chairs, a grill, a hammock, a tarp"
+      R2,Bo Diaz,A1,2027-06-14,2027-06-17,20,,no,
+      """
+    write_file("bookings.csv", bookings)
+    expect run_command(command) == CommandResult {
+      stdout: """
+        Moving 1 party takes the one-night gaps from 1 to 0.
+
+        Moves, to be made all together (1):
+          Reservation  Arrive      Depart      From  To  Guest
+          R2           2027-06-14  2027-06-17  A1    A2  Bo Diaz
+
+        Gaps closed (1):
+          Night       Site
+          2027-06-13  A1
+
+        """,
+    }
+
+    write_file("bookings.csv", bookings.replace("a tarp", "a tarp, wood"))
+    outcome = run_command(command)
+    expect outcome.exit_code == 1 and outcome.stdout == ""
+    expect outcome.stderr.starts_with("gapcloser: bookings.csv, line 2: a quoted cell spans lines")
+  })
+}
+
 test "a missing file or a bad command line has exit code 2" with scenarios {
   with_bookings([], () => {
     expect run_command("sites.csv x --today 2027-06-10")
