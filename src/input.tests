@@ -292,3 +292,40 @@ test "a campground that's written out reads back, less its past stays" (
   expect read_reservations(untidy_csv(party_table, edit rng), sites, today)
     == ground.reservations.filter(party => party.depart >= today)
 }
+
+// Returns the text with a quote added at each of two places, in every way.
+fn with_stray_quotes(text: Str) -> List<Text> {
+  var damaged = List<Text>()
+  for second in 0..=text.size {
+    for first in 0..=second {
+      damaged.push("{text[..first]}\"{text[first..second]}\"{text[second..]}")
+    }
+  }
+
+  damaged
+}
+
+// Lays out a table with an unused column at either end, since any text is accepted there.
+fn padded_table(names: Str, rows: [Str], line_end: Str) -> Text {
+  "zone,{names},notes{line_end}" + rows.map(row => ",{row},{line_end}").join("")
+}
+
+test "wherever two stray quotes are, every site is read or the file is refused" {
+  rows = ["A,30,water", "B,20,", "C,0,"].first_items(each(1..=3))
+  for text in with_stray_quotes(padded_table("site,max_length,hookups", rows, each("\n", "\r\n"))) {
+    sites = read_sites(text) catch _ { continue }
+    expect sites.size == rows.size
+  }
+}
+
+test "wherever two stray quotes are, every booking is read or the file is refused" {
+  rows = [
+    "R1,A1,2027-06-01,2027-06-03,0,,no",  // This is a past stay, so it's left out.
+    "R2,A1,2027-06-11,2027-06-13,0,,no",
+    "R3,A1,2027-06-14,2027-06-16,0,,no",
+  ].first_items(each(2, 3))
+  for text in with_stray_quotes(padded_table(header.trim(), rows, "\n")) {
+    reservations = read(text) catch _ { continue }
+    expect reservations.size == rows.size - 1
+  }
+}
