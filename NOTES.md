@@ -5,10 +5,9 @@
   since a guest's name is optional and needn't be unique. So a guest who is on a site now, and has a
   second booking there from the day that the first ends, can be moved on that day. Marking the second
   as guaranteed prevents it. The alternative is to join such bookings when the names match.
-- **Should a cell be allowed to span lines?** CSV allows it, for notes. But in a file that's typed by
-  hand, two stray `"` in one column, such as ditto marks, make one cell of all the rows between them.
-  Those bookings are then unseen, and a party can be moved onto one. Refusing such cells would prevent
-  that, and would also refuse exports with notes of several lines.
+- **Should fewer commas be allowed in a cell that spans lines?** The limit finds two stray quotes among
+  rows that have all their cells. If a row between them is also short of a cell, or more quotes take in
+  some of its commas, the cell looks just like a note that has to be accepted, and a row is still hidden.
 - **Is tonight a gap if the site was empty last night too, and is booked tomorrow?** That night can't
   be sold either, but the spec speaks of a night *between bookings*, so it isn't counted. A plan can
   therefore close a gap tonight by moving tomorrow's arrival to such a site, which gains nothing.
@@ -26,6 +25,7 @@
 7. The moves that are shown are the plan's own, each once.
 8. No site, and no stay that ends today or later, is lost or altered as the files are read.
 9. Files that keep the rules are accepted, and a proposal that keeps them and has fewer gaps is offered.
+10. Stray quotes never hide a booking or a site in a file that's accepted (but see the question above).
 
 ## Other rules
 - A party that's due today counts as arrived, since the files don't say who has checked in.
@@ -38,7 +38,11 @@
 - A blank length or guarantee is refused, and never taken for 0 or "no". `y`, `n`, `true`, `false`,
   `t`, `f`, `on`, `off`, `1` and `0` will also do for a guarantee.
 - An empty line is skipped, and so is a full row of blank cells. Any other row with too few or too many
-  cells is refused, even a line of spaces. Rows below that, or below a misplaced quote, aren't checked.
+  cells is refused, even a line of spaces. Rows below that, or below a quote that CSV doesn't allow,
+  aren't checked.
+- A header that spans lines, with no rows below it, is refused if its first line names every column
+  that's needed and its second has as many commas, since that line could be a row.
+- A carriage return by itself, inside quotes, counts as a line break.
 - A file that has two columns of the same name is refused, even if neither is used.
 - Two sites can't share a name, and two reservations that aren't in the past can't share an id. A
   group that has several sites needs an id for each.

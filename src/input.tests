@@ -329,3 +329,44 @@ test "wherever two stray quotes are, every booking is read or the file is refuse
     expect reservations.size == rows.size - 1
   }
 }
+
+const quote_advice = "a quoted cell spans lines and could hide a row, so remove the stray quote"
+  + " marks, or put the cell on one line"
+
+test "stray quotes are listed once, where their row begins, among the other mistakes" {
+  expect problems_in([
+    "R1,\",2027-06-01,2027-06-03,0,,no",
+    "R2,\",2027-06-03,2027-06-05,0,,no",
+    "R3,Z9,2027-06-11,2027-06-13,0,,no",
+    "R4,A1,2027-06-11,2027-06-13,\",,no",
+    "R5,A1,2027-06-13,2027-06-15,\",,no",
+  ]) == ["2: {quote_advice}", "4: site Z9 isn't in the file of sites", "5: {quote_advice}"]
+}
+
+test "stray quotes are blamed even if they also change the number or the names of the cells" {
+  expect site_problems(site_rows + "B,\",\nC,20,\"\n") == ["4: {quote_advice}"]
+  expect site_problems(site_rows + "B,20,\"\nC,20,\nD,\",\n") == ["4: {quote_advice}"]
+  expect site_problems("\nsite,\"max_length,hookups\nA,\",\n") == ["2: {quote_advice}"]
+  expect site_problems("site,\"max_length,hookups\nA,\",site\n") == ["1: {quote_advice}"]
+}
+
+test "a cell is refused only if it has both a line break and as many commas as the header" {
+  line_break = each("", "\n", "\r\n", "\r")
+  commas = each(2, 3, 4)
+  cell = "\"shady{",".repeat(commas)}{line_break}\""
+  (line, text) = each(
+    (1, "site,max_length,hookups,{cell}\nA,30,,\n"),
+    (2, "site,max_length,hookups,notes\nA,30,,{cell}\n"),
+  )
+
+  is_refused = line_break != "" and commas >= 3
+  expected: List<Text> = if is_refused { ["{line}: {quote_advice}"] } else { [] }
+  expect site_problems(text) == expected
+}
+
+test "a header with no rows below it may span lines, unless it could end in one" {
+  expect site_problems("site,max_length,hookups,\"notes\nA,30\",,\n") == ["1: {quote_advice}"]
+  expect site_problems("site,max_length,hookups,\"notes\n(if any)\"\n").is_empty()
+  expect site_problems("\"notes\n(if any)\",site,max_length,hookups\n").is_empty()
+  expect site_problems("site,max_length,hookups,\"notes\n(if any)\",a,b,c\nA,30,,,,,\n").is_empty()
+}

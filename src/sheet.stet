@@ -23,6 +23,50 @@ spec fn filled_row_count(text: [u8]) -> Int {
   csv.table_of(text, ',').count(cells => is_filled_in(cells))
 }
 
+fn missing_columns<Row: csv.Csv>(names: [Text]) -> List<Text> {
+  csv.column_names<Row>()
+    .filter(column => not names.has(column) and not cell_options.allow_missing.has(column))
+}
+
+fn spans_lines(cell: Str) -> Bool { cell.has('\n') or cell.has('\r') }
+
+// Two stray quotes in one column, such as ditto marks, are valid CSV. They make one cell of all
+// that's between them, which includes a line break and a whole row's commas.
+fn may_hide_a_row(cells: [Text], column_count: Size) -> Bool {
+  cells.any(cell => spans_lines(cell) and cell.count(",") >= column_count - 1)
+}
+
+// A stray quote in the header may be closed in an earlier column of a row. The rest of that row
+// then counts as more columns, so `may_hide_a_row` can find too few commas.
+fn may_end_in_a_row<Row: csv.Csv>(header: [Text]) -> Bool {
+  written = header.join(",")
+  [first, second, ..] = written.lines() else return false
+  missing_columns<Row>(first.split(',').map(name => unicode.name_key(name))).is_empty()
+    and second.count(",") >= first.count(",")
+}
+
+fn stray_quotes(line: Int) -> Problem {
+  Problem {
+    line,
+    message: "a quoted cell spans lines and could hide a row, so remove the stray quote marks,"
+      + " or put the cell on one line",
+  }
+}
+
+// The reader doesn't give the cells of a row that it refuses, such as one of the wrong length. So
+// this reads that row again, in case stray quotes were the cause.
+fn explain(text: Str, failure: csv.ParseError) -> Problem {
+  var reader = csv.reader(text, ','), column_count = 0
+  while (reader.next() catch _ { false }) {
+    if column_count == 0 { column_count = reader.row.size }
+    if reader.line == failure.line and may_hide_a_row(reader.row, column_count) {
+      return stray_quotes(failure.line)
+    }
+  }
+
+  Problem { line: failure.line, message: "{failure.kind.message()}" }
+}
+
 pub fn read<Row: csv.Csv + Owned>(text: Str) -> Sheet<Row> {
   spec below_header = csv.after_records(csv.without_bom(text, true), ',', false, 1)
 
@@ -32,10 +76,15 @@ pub fn read<Row: csv.Csv + Owned>(text: Str) -> Sheet<Row> {
   var entries = List<Entry<Row>>(), problems = List<Problem>()
   {
     var reader = csv.named_reader(text, ',')
+    header_line = reader.line
+    if may_hide_a_row(reader.names, reader.names.size) {
+      return Sheet { entries, problems: [stray_quotes(header_line)] }
+    }
+
+    is_header_doubtful = may_end_in_a_row<Row>(reader.names)
     reader.rename_columns(name => unicode.name_key(name))
-    for column in csv.column_names<Row>() {
-      if reader.names.has(column) or cell_options.allow_missing.has(column) { continue }
-      problems.push(Problem { line: reader.line, message: "there's no column named {column}" })
+    for column in missing_columns<Row>(reader.names) {
+      problems.push(Problem { line: header_line, message: "there's no column named {column}" })
     }
 
     if not problems.is_empty() { return Sheet { entries, problems } }
@@ -47,6 +96,11 @@ pub fn read<Row: csv.Csv + Owned>(text: Str) -> Sheet<Row> {
 
       if reader.row.all(cell => cell.is_blank()) { continue }
       line = reader.line
+      if may_hide_a_row(reader.row, reader.names.size) {
+        problems.push(stray_quotes(line))
+        continue
+      }
+
       row = reader.decode<Row>(cell_options) catch e {
         problems.push(Problem { line, message: "{e.column}: {e.message}" })
         continue
@@ -54,8 +108,13 @@ pub fn read<Row: csv.Csv + Owned>(text: Str) -> Sheet<Row> {
 
       entries.push(Entry { line, row })
     }
+
+    // A row that has as many cells as the header shows that its columns are real.
+    if is_header_doubtful and entries.is_empty() and problems.is_empty() {
+      problems.push(stray_quotes(header_line))
+    }
   } catch e {
-    problems.push(Problem { line: e.line, message: "{e.kind.message()}" })
+    problems.push(explain(text, e))
   }
 
   Sheet { entries, problems }
