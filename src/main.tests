@@ -80,6 +80,58 @@ test "a plan shows its moves, and the gaps that it closes, creates and leaves" w
   })
 }
 
+const alike_sites = "site,max_length,hookups\nA1,40,\nA2,40,\n"
+
+fn expect_report(site_file: Str, rows: [Str], expected: Str) {
+  with_bookings(rows, () => {
+    write_file("sites.csv", site_file)
+    expect run_command(command) == CommandResult { stdout: expected }
+  })
+}
+
+test "a guest who extends a stay isn't moved halfway" with scenarios {
+  rows = [
+    "R1,Ann Lee,A1,2027-06-08,2027-06-12,20,,no",
+    "R2,Ann Lee,A1,2027-06-12,2027-06-14,20,,no",
+    "R3,Bo Diaz,A1,2027-06-15,2027-06-18,20,,yes",
+  ]
+  expect_report(alike_sites, rows, """
+    No plan was found that leaves fewer one-night gaps, so the bookings stay as they are.
+
+    Gaps that remain (1):
+      Night       Site
+      2027-06-14  A1
+
+    """)
+}
+
+test "a guest's name matches in any case, and a blank one matches nothing" with scenarios {
+  rows = [
+    "R1,Ann Lee,A1,2027-06-08,2027-06-13,20,,no",
+    "R2,Bo Diaz,A1,2027-06-14,2027-06-16,20,,no",
+    "R3, BO DIAZ ,A1,2027-06-16,2027-06-18,20,,no",
+    "R4,,A1,2027-06-22,2027-06-24,20,,no",
+    "R5,,A1,2027-06-24,2027-06-26,20,,no",
+    "R6,Cy Park,A1,2027-06-27,2027-06-29,20,,yes",
+  ]
+  expect_report(alike_sites, rows, """
+    Moving 1 party takes the one-night gaps from 2 to 1.
+
+    Moves, to be made all together (1):
+      Reservation  Arrive      Depart      From  To  Guest
+      R5           2027-06-24  2027-06-26  A1    A2
+
+    Gaps closed (1):
+      Night       Site
+      2027-06-26  A1
+
+    Gaps that remain (1):
+      Night       Site
+      2027-06-13  A1
+
+    """)
+}
+
 const example_sites: [u8] = embed "../example/sites.csv"
 const example_bookings: [u8] = embed "../example/reservations.csv"
 
