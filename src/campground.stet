@@ -1,5 +1,6 @@
 // The sites and the reservations, and the rules about which party may go where.
 import time
+import unicode
 
 // A date, as a number of days. A night has the number of the day on which it begins.
 pub type Day = time.DayNumber
@@ -39,6 +40,18 @@ pub fn Site.suits(self, party: Reservation) -> Bool {
   claim result == is_suitable(self, party)
 
   @is_long_enough(party) and @missing_hookups(party).is_empty()
+}
+
+pub spec fn is_same_name(one: Str, other: Str) -> Bool {
+  unicode.name_key(one) == unicode.name_key(other)
+}
+
+// The guest of `first` stays on, on the same site, under `second`.
+pub spec fn is_extended_by(first: Reservation, second: Reservation) -> Bool {
+  first.site == second.site
+    and first.depart == second.arrive
+    and is_same_name(first.guest, second.guest)
+    and unicode.name_key(first.guest) != ""
 }
 
 // A party that's due today may have checked in already, so it counts as having arrived.

@@ -3,7 +3,7 @@ import csv
 import time
 import unicode
 import ./calendar
-import ./campground { Day, Length, Reservation, Site, is_suitable }
+import ./campground { Day, Length, Reservation, Site, is_same_name, is_suitable }
 import ./sheet { Entry, Problem }
 
 // The failure for a file that can't be used. It lists all that was found, to be mended in one go.
@@ -70,10 +70,6 @@ fn hookups_in(cell: Str) -> List<Text> {
 
 fn rejection(problems: [Problem]) -> Rejected {
   Rejected { problems: problems.sorted_by(problem => problem.line) }
-}
-
-spec fn is_same_name(one: Str, other: Str) -> Bool {
-  unicode.name_key(one) == unicode.name_key(other)
 }
 
 spec fn are_names_distinct(entries: [Entry<SiteRow>]) -> Bool {

@@ -59,11 +59,25 @@ pub fn move_count(ground: Campground, placement: [Size]) -> Int {
   count
 }
 
+// Returns true if the party's guest also has its site on the night before or the night after.
+fn is_part_of_longer_stay(reservations: [Reservation], party: Reservation) -> Bool {
+  name = party.guest.trim().lower_ascii()
+  name != "" and reservations.any(other => {
+    other.site == party.site
+      and [party.arrive - 1, party.depart].any(night => other.arrive <= night < other.depart)
+      and other.guest.trim().lower_ascii() == name
+  })
+}
+
 pub fn is_allowed(ground: Campground, placement: [Size]) -> Bool {
   for at, party in ground.reservations {
     site = ground.sites[placement[at]]
     has_arrived = party.arrive <= ground.today
-    if placement[at] != party.site and (party.is_guaranteed or has_arrived) { return false }
+    if placement[at] != party.site {
+      if party.is_guaranteed or has_arrived { return false }
+      if is_part_of_longer_stay(ground.reservations, party) { return false }
+    }
+
     if party.vehicle_length > site.max_length { return false }
     if party.hookups.any(hookup => not site.hookups.has(hookup)) { return false }
   }

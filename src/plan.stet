@@ -1,7 +1,7 @@
 // Decides whether a proposal may be offered. The search isn't trusted: it only suggests a site for
 // each reservation, and every rule is checked here.
 import ./calendar { Gap, gap_count, is_gap, is_never_double_booked }
-import ./campground { Campground, Reservation, is_suitable }
+import ./campground { Campground, Reservation, is_extended_by, is_suitable }
 
 pub type Plan {
   pub readonly reservations: List<Reservation>,  // All of them, as they'd be after the moves.
@@ -69,6 +69,17 @@ pub fn offer(ground: Campground, placement: [Size]) -> Plan? {
     every at, party in before {
       if party.is_guaranteed or party.arrive <= ground.today {
         plan.reservations[at].site == party.site
+      }
+    }
+  }
+
+  // A guest's bookings in a row on one site stay there.
+  claim if succeeds and result is some(plan) {
+    every first, one in before {
+      every second, other in before {
+        if is_extended_by(one, other) {
+          plan.reservations[first].site == one.site and plan.reservations[second].site == one.site
+        }
       }
     }
   }

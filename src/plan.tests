@@ -1,6 +1,6 @@
 import ./campground { Site }
 import ./model
-import ./samples { guaranteed, plain_site, random_ground, stay }
+import ./samples { guaranteed, plain_site, random_ground, stay, with_guests }
 
 // Returns a campground of three sites, of which the last is for tents, on day 10.
 fn ground_with(take reservations: List<Reservation>) -> Campground {
@@ -50,6 +50,7 @@ test "a proposal that would harm a guest is refused, though it closes a gap" {
 test "every proposal for a small campground is judged as a night-by-night count would" (seed: u64) {
   var ground = random_ground(seed, 2, 9)
   ground.reservations.truncate(5)
+  if each(false, true) { ground = with_guests(ground, seed) }
   gaps_before = model.gaps(ground.reservations, ground.today).size
   for placement in model.all_placements(ground.reservations.size, ground.sites.size) {
     if not model.is_allowed(ground, placement) {

@@ -65,3 +65,12 @@ pub fn random_ground(seed: u64, site_count: Size, day_count: Size) -> Campground
   rng.shuffle(edit reservations)
   Campground { sites, reservations, today: 1 }
 }
+
+const guests: List<Text> = ["", " ", "Ann Lee", "Ann Lee", " ANN LEE", "Bo Diaz"]
+
+// Gives the parties so few names that some guests have bookings in a row.
+pub fn with_guests(take ground: Campground, seed: u64) -> Campground {
+  var rng = random.new(seed)
+  for edit party in ground.reservations { party.guest = guests[rng.below(guests.size)] }
+  ground
+}

@@ -1,6 +1,6 @@
 import ./campground { Reservation, Site }
 import ./model
-import ./samples { SmallDay, guaranteed, plain_site, random_ground, stay }
+import ./samples { SmallDay, guaranteed, plain_site, random_ground, stay, with_guests }
 
 type SmallCount = Int where 0 <= it <= 3
 
@@ -10,6 +10,7 @@ test "a small campground gets the fewest gaps, and then the fewest moves" (
 ) {
   var ground = random_ground(seed, site_count, 8)
   ground.reservations.truncate(7)
+  if each(false, true) { ground = with_guests(ground, seed) }
   placement = best_placement(ground)
   expect model.is_allowed(ground, placement)
   expect model.score(ground, placement) == model.best_score(ground)
@@ -86,6 +87,11 @@ test "no single move would improve the plan, whatever the day" (
 ) {
   ground = Campground { ..random_ground(seed, 6, 20), today }
   expect_no_better_move(ground, best_placement(ground, tries_per_pass))
+}
+
+test "a large campground's plan works around guests' bookings in a row" (seed: u64) {
+  ground = with_guests(random_ground(seed, 6, 20), seed)
+  expect_no_better_move(ground, best_placement(ground, tries_per_pass: 3))
 }
 
 test "a sweep sends back a party that has no reason to move" {
