@@ -1,10 +1,6 @@
 # Notes
 
 ## Open questions about the spec
-- **Is a second booking that extends a stay part of that stay?** Each reservation is its own party,
-  since a guest's name is optional and needn't be unique. So a guest who is on a site now, and has a
-  second booking there from the day that the first ends, can be moved on that day. Marking the second
-  as guaranteed prevents it. The alternative is to join such bookings when the names match.
 - **Should fewer commas be allowed in a cell that spans lines?** The limit finds two stray quotes among
   rows that have all their cells. If a row between them is also short of a cell, or more quotes take in
   some of its commas, the cell looks just like a note that has to be accepted, and a row is still hidden.
@@ -26,6 +22,7 @@
 8. No site, and no stay that ends today or later, is lost or altered as the files are read.
 9. Files that keep the rules are accepted, and a proposal that keeps them and has fewer gaps is offered.
 10. Stray quotes never hide a booking or a site in a file that's accepted (but see the question above).
+11. A guest's bookings in a row on one site, under one name, never move.
 
 ## Other rules
 - A party that's due today counts as arrived, since the files don't say who has checked in.
@@ -46,8 +43,9 @@
 - A file that has two columns of the same name is refused, even if neither is used.
 - Two sites can't share a name, and two reservations that aren't in the past can't share an id. A
   group that has several sites needs an id for each.
-- Column, site and hookup names are compared without regard to case or the spaces around them. Ids are
-  compared with their case.
+- Column, site, hookup and guest names are compared without regard to case or the spaces around them.
+  Ids are compared with their case.
+- Whether a guest's bookings are in a row is judged as they're given, and not as a plan would leave them.
 - Hookups are separated by spaces, commas or semicolons, and `none` means none. One doesn't stand in
   for another, so a site that offers both 30amp and 50amp has to list both.
 - There's no fixed list of hookups. Any word is one, even in a remark such as `sewer broken`.

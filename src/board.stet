@@ -14,6 +14,7 @@ pub type Board {
   pub readonly ground: read Campground,
   pub readonly placement: List<Size>,  // The site that each party is on now.
   parties_on: List<List<Size>>,        // Each site's parties, in order of arrival.
+  movable: List<Bool>,                 // Whether each party may leave the site that it booked.
   // Parties that need the same things share a row of `suitable`, which has an entry for each site.
   needs_of: List<Size>,
   suitable: List<List<Bool>>,
@@ -33,7 +34,7 @@ pub fn Board.new(ground: read Campground) -> Board {
 
   for edit parties in parties_on { parties.sort_by(party => ground.reservations[party].arrive) }
   placement = ground.reservations.map(booking => booking.site)
-  Board { ground, placement, parties_on, needs_of, suitable }
+  Board { ground, placement, parties_on, movable: ground.movable(), needs_of, suitable }
 }
 
 pub fn Board.booking(self, party: Size) -> read Reservation { @ground.reservations[party] }
@@ -42,7 +43,7 @@ pub fn Board.dates(self, party: Size) -> Window {
   Window { from: @booking(party).arrive, to: @booking(party).depart }
 }
 
-pub fn Board.may_move(self, party: Size) -> Bool { @booking(party).may_move(@ground.today) }
+pub fn Board.may_move(self, party: Size) -> Bool { @movable[party] }
 
 pub fn Board.is_moved(self, party: Size) -> Bool { @placement[party] != @booking(party).site }
 

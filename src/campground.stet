@@ -55,4 +55,26 @@ pub spec fn is_extended_by(first: Reservation, second: Reservation) -> Bool {
 }
 
 // A party that's due today may have checked in already, so it counts as having arrived.
-pub fn Reservation.may_move(self, today: Day) -> Bool { not @is_guaranteed and @arrive > today }
+pub spec fn may_move(ground: Campground, party: Reservation) -> Bool {
+  not party.is_guaranteed and party.arrive > ground.today and every other in ground.reservations {
+    not is_extended_by(party, other) and not is_extended_by(other, party)
+  }
+}
+
+// Returns whether each reservation may move.
+pub fn Campground.movable(self) -> List<Bool> {
+  claim result.size == @reservations.size
+    and every at, party in @reservations { result[at] == may_move(self, party) }
+
+  arrivals =
+    Set.of(@reservations.map(party => (party.site, party.arrive, unicode.name_key(party.guest))))
+  departures =
+    Set.of(@reservations.map(party => (party.site, party.depart, unicode.name_key(party.guest))))
+  @reservations.map(party => {
+    guest = unicode.name_key(party.guest)
+    is_part_of_longer_stay = guest != ""
+      and (arrivals.has((party.site, party.depart, guest))
+        or departures.has((party.site, party.arrive, guest)))
+    not party.is_guaranteed and party.arrive > @today and not is_part_of_longer_stay
+  })
+}

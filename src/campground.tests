@@ -15,9 +15,34 @@ test "a site needs every hookup that the party does, and may have more" {
   expect site.missing_hookups(party) == ["sewer"]
 }
 
+fn movable_on_day_10(take reservations: List<Reservation>) -> List<Bool> {
+  Campground { sites: [plain_site("A"), plain_site("B")], reservations, today: 10 }.movable()
+}
+
 test "only a party that's due after today, with no guarantee, may move" {
-  expect stay(0, 11, 13).may_move(10)
-  expect not stay(0, 10, 13).may_move(10)
-  expect not stay(0, 9, 13).may_move(10)
-  expect not guaranteed(0, 11, 13).may_move(10)
+  expect movable_on_day_10([stay(0, 11, 13)]) == [true]
+  expect movable_on_day_10([stay(0, 10, 13)]) == [false]
+  expect movable_on_day_10([stay(0, 9, 13)]) == [false]
+  expect movable_on_day_10([guaranteed(0, 11, 13)]) == [false]
+}
+
+fn stay_of(guest: Str, site: Size, arrive: Day, depart: Day) -> Reservation {
+  Reservation { ..stay(site, arrive, depart), guest }
+}
+
+test "none of a guest's bookings in a row may move, in whatever order they're listed" {
+  expect movable_on_day_10([
+    stay_of("José", 0, 15, 17),
+    stay_of("\u{a0}JOSÉ", 0, 11, 13),
+    stay_of("Jose\u{301}", 0, 13, 15),
+    stay_of("Jose", 0, 17, 19),
+  ]) == [false, false, false, true]
+}
+
+test "bookings on different sites, a night apart or with no name are separate parties" {
+  expect movable_on_day_10([stay_of("Ann", 0, 11, 13), stay_of("Ann", 1, 13, 15)]) == [true, true]
+  expect movable_on_day_10([stay_of("Ann", 0, 11, 13), stay_of("Ann", 0, 14, 16)]) == [true, true]
+
+  blank = each("", " ", "\u{a0}")
+  expect movable_on_day_10([stay_of(blank, 0, 11, 13), stay_of(blank, 0, 13, 15)]) == [true, true]
 }

@@ -1,7 +1,7 @@
 // Decides whether a proposal may be offered. The search isn't trusted: it only suggests a site for
 // each reservation, and every rule is checked here.
 import ./calendar { Gap, gap_count, is_gap, is_never_double_booked }
-import ./campground { Campground, Reservation, is_extended_by, is_suitable }
+import ./campground { Campground, Reservation, is_extended_by, is_suitable, may_move }
 
 pub type Plan {
   pub readonly reservations: List<Reservation>,  // All of them, as they'd be after the moves.
@@ -25,7 +25,7 @@ spec fn placed(reservations: [Reservation], placement: [Size]) -> [Reservation] 
 spec fn may_have(ground: Campground, party: Reservation, site: Size) -> Bool {
   site < ground.sites.size
     and is_suitable(ground.sites[site], party)
-    and (site == party.site or (not party.is_guaranteed and party.arrive > ground.today))
+    and (site == party.site or may_move(ground, party))
 }
 
 // Returns the plan that puts each reservation on the site at the same position in `placement`, or
@@ -116,6 +116,7 @@ pub fn offer(ground: Campground, placement: [Size]) -> Plan? {
       and plan.remaining.size + plan.created.size == gap_count(after, ground.today)
   }
 
+  movable = ground.movable()
   var reservations = ground.reservations, moved = List<Size>()
   for at, party in ground.reservations {
     invariant moved == range_list(0, at).filter(each => placement[each] != before[each].site)
@@ -123,7 +124,7 @@ pub fn offer(ground: Campground, placement: [Size]) -> Plan? {
     site = ground.sites.get(placement[at]) else fail BrokenRule.unsuitable_site
     if not site.suits(party) { fail BrokenRule.unsuitable_site }
     if placement[at] == party.site { continue }
-    if not party.may_move(ground.today) { fail BrokenRule.fixed_party_moved }
+    if not movable[at] { fail BrokenRule.fixed_party_moved }
     reservations[at].site = placement[at]
     moved.push(at)
   }
