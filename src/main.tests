@@ -132,6 +132,23 @@ test "a guest's name matches in any case, and a blank one matches nothing" with 
     """)
 }
 
+test "a party isn't moved just to leave tonight unsellable on another site" with scenarios {
+  rows = [
+    "R1,Ann Lee,A1,2027-06-08,2027-06-10,20,,no",
+    "R2,Bo Diaz,A1,2027-06-11,2027-06-13,20,,no",
+    "R3,Cy Park,A1,2027-06-13,2027-06-16,20,,yes",
+    "R4,Di Shah,A2,2027-06-13,2027-06-16,20,,yes",
+  ]
+  expect_report(alike_sites, rows, """
+    No plan was found that leaves fewer one-night gaps, so the bookings stay as they are.
+
+    Gaps that remain (1):
+      Night       Site
+      2027-06-10  A1
+
+    """)
+}
+
 const example_sites: [u8] = embed "../example/sites.csv"
 const example_bookings: [u8] = embed "../example/reservations.csv"
 
@@ -141,7 +158,7 @@ test "the example gets the plan that README.md shows" with scenarios {
     write_file("bookings.csv", example_bookings)
     expect run_command(command) == CommandResult {
       stdout: """
-        Moving 2 parties takes the one-night gaps from 3 to 1.
+        Moving 2 parties takes the one-night gaps from 5 to 3.
 
         Moves, to be made all together (2):
           Reservation  Arrive      Depart      From  To  Guest
@@ -153,8 +170,10 @@ test "the example gets the plan that README.md shows" with scenarios {
           2027-06-13  A1
           2027-06-14  A2
 
-        Gaps that remain (1):
+        Gaps that remain (3):
           Night       Site
+          2027-06-10  A2
+          2027-06-10  T1
           2027-06-13  T1
 
         """,
