@@ -14,20 +14,28 @@ pub spec fn is_booked(reservations: [Reservation], site: Int, night: Int) -> Boo
   any party in reservations { occupies(party, site, night) }
 }
 
-// A gap is an empty night, tonight or later, between two nights on which the site is booked.
+// A gap is an empty night, tonight or later, that can't be sold with either night beside it. The
+// next night is booked, and the one before is either booked or already past.
 pub spec fn is_gap(reservations: [Reservation], today: Day, gap: Gap) -> Bool {
   gap.night >= today
-    and is_booked(reservations, gap.site, gap.night - 1)
+    and (gap.night == today or is_booked(reservations, gap.site, gap.night - 1))
     and not is_booked(reservations, gap.site, gap.night)
     and is_booked(reservations, gap.site, gap.night + 1)
 }
 
-// Every gap begins on a day when a party leaves, so each is counted with that party.
+// Every gap ends on a day when a party arrives, so each is counted with that party.
 pub spec fn gap_count(reservations: [Reservation], today: Day) -> Int {
   reservations.count(party => is_gap(reservations, today, Gap {
     site: party.site,
-    night: party.depart,
+    night: party.arrive - 1,
   }))
+}
+
+// A new guest could book the site for two nights, of which this is the first.
+spec fn can_sell_from(reservations: [Reservation], today: Day, site: Int, night: Int) -> Bool {
+  night >= today
+    and not is_booked(reservations, site, night)
+    and not is_booked(reservations, site, night + 1)
 }
 
 pub spec fn is_never_double_booked(reservations: [Reservation]) -> Bool {
@@ -115,6 +123,15 @@ pub fn gaps(reservations: [Reservation], today: Day) -> Set<Gap> {
   proved require is_never_double_booked(reservations)
   claim every gap: Gap { result.has(gap) == is_gap(reservations, today, gap) }
   claim result.size == gap_count(reservations, today)
+
+  // Those are just the empty nights, from tonight on, that no stay of two nights could use.
+  claim every gap: Gap {
+    result.has(gap)
+      == (gap.night >= today
+        and not is_booked(reservations, gap.site, gap.night)
+        and not can_sell_from(reservations, today, gap.site, gap.night - 1)
+        and not can_sell_from(reservations, today, gap.site, gap.night))
+  }
 
   arrivals = Set.of(reservations.map(party => (party.site, Int(party.arrive))))
   prove every site: Size {

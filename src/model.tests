@@ -22,8 +22,8 @@ pub fn gaps(reservations: [Reservation], today: Int) -> List<(Int, Int)> {
   var found = List<(Int, Int)>()
   for site in 0..=last_site {
     for night in today..last_day {
-      if [night - 1, night, night + 1].map(day => parties_on(reservations, site, day))
-          == [1, 0, 1] {
+      counts = [night - 1, night, night + 1].map(day => parties_on(reservations, site, day))
+      if counts == [1, 0, 1] or (night == today and counts == [0, 0, 1]) {
         found.push((site, night))
       }
     }

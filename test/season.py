@@ -57,9 +57,9 @@ def gaps(parties):
     taken = [(party["site"], night) for party in parties.values() for night in nights(party)]
     booked = set(taken)
     assert len(booked) == len(taken), "a site is booked twice"
-    return {(str(night + NIGHT), site) for site, night in booked
-            if night + NIGHT >= TODAY
-            and (site, night + NIGHT) not in booked and (site, night + 2 * NIGHT) in booked}
+    return {(str(night - NIGHT), site) for site, night in booked
+            if night > TODAY and (site, night - NIGHT) not in booked
+            and (night - NIGHT == TODAY or (site, night - 2 * NIGHT) in booked)}
 
 
 def in_order(gaps, sites):
