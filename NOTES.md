@@ -4,9 +4,6 @@
 - **Should fewer commas be allowed in a cell that spans lines?** The limit finds two stray quotes among
   rows that have all their cells. If a row between them is also short of a cell, or more quotes take in
   some of its commas, the cell looks just like a note that has to be accepted, and a row is still hidden.
-- **Is tonight a gap if the site was empty last night too, and is booked tomorrow?** That night can't
-  be sold either, but the spec speaks of a night *between bookings*, so it isn't counted. A plan can
-  therefore close a gap tonight by moving tomorrow's arrival to such a site, which gains nothing.
 - **Is it worth moving a long stay?** With more than five sites, the search looks two weeks to either
   side of a party that's beside a gap. It can miss a simple swap with a month's stay that runs beyond
   that, and then say that no plan was found. Looking further would take longer.
@@ -16,7 +13,8 @@
 2. Nobody is put on a site that's too short for their vehicle, or lacks a hookup that they need.
 3. No site is booked twice for a night.
 4. A guaranteed booking never moves, and nor does a guest who has already arrived.
-5. A plan is offered only if it leaves fewer one-night gaps overall, counting any that it creates.
+5. A plan is offered only if it leaves fewer one-night gaps overall, counting tonight's and any that it
+   creates.
 6. The gaps that are shown as closed, created and remaining are the real ones, and none is left out.
 7. The moves that are shown are the plan's own, each once.
 8. No site, and no stay that ends today or later, is lost or altered as the files are read.

@@ -17,8 +17,8 @@ pub data Stay {
   booked: Lane?,
 }
 
-// Stands for any day that's too far back to leave a gap.
-const long_ago = Int.min_value()
+// Stands for any day that's more than a night before the next arrival.
+pub const long_ago = Int.min_value()
 
 // The day on which each lane falls empty.
 type EmptyFrom = [Int; max_lanes]
@@ -30,6 +30,12 @@ data Partial { cost: Int, last_choice: Size? }
 const unreached = Partial { cost: Int.max_value(), last_choice: none }
 
 data Choice { lane: Lane, previous: Size? }
+
+// Returns true if a site that falls empty on one day has just one night left to sell before an
+// arrival.
+pub fn leaves_gap(empty_from: Int, arrive: Day, today: Day) -> Bool {
+  max(empty_from, today) == arrive - 1
+}
 
 // Returns a lane for each stay, at the lowest cost. A move costs 1, and a gap costs `gap_cost`.
 // It's none if the stays don't fit.
@@ -47,7 +53,7 @@ pub fn cheapest(stays: [Stay], today: Day, gap_cost: Size) -> List<Lane>? {
 
         var cost = partial.cost, empty_from = copy before
         if stay.booked != lane { cost += 1 }
-        if empty_from[lane] == stay.arrive - 1 and empty_from[lane] >= today { cost += gap_cost }
+        if leaves_gap(before[lane], stay.arrive, today) { cost += gap_cost }
         empty_from[lane] = stay.depart
         for edit day in empty_from {
           if day < next_arrival - 1 { day = long_ago }

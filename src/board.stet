@@ -1,5 +1,5 @@
 // The search's working copy of the bookings, which it improves a few sites at a time.
-import ./arrange { Lane, max_lanes }
+import ./arrange { Lane, leaves_gap, long_ago, max_lanes }
 import ./campground { Campground, Length, Reservation }
 
 // The nights from `from` up to, but not including, `to`.
@@ -67,16 +67,19 @@ pub fn Board.occupants(self, site: Size, window: Window) -> [Size] {
   @parties_on[site][start..end]
 }
 
-fn Board.has_gap_between(self, earlier: Size, later: Size) -> Bool {
-  night = @booking(earlier).depart
-  night >= @ground.today and @booking(later).arrive == night + 1
+// Returns true if there's a gap before one of a site's parties, which are in order of arrival.
+fn Board.has_gap_before(self, parties: [Size], at: Size) -> Bool {
+  empty_from = if at > 0 { @booking(parties[at - 1]).depart } else { long_ago }
+  leaves_gap(empty_from, @booking(parties[at]).arrive, @ground.today)
 }
 
 pub fn Board.parties_beside_gaps(self) -> List<Size> {
   var found = List<Size>()
   for parties in @parties_on {
-    for at in 1..parties.size {
-      if @has_gap_between(parties[at - 1], parties[at]) { found.extend(parties[at - 1..at + 1]) }
+    for at, party in parties {
+      if not @has_gap_before(parties, at) { continue }
+      if at > 0 { found.push(parties[at - 1]) }
+      found.push(party)
     }
   }
 
@@ -97,7 +100,7 @@ fn Board.cost(self, site: Size, parties: [Size], gap_cost: Size) -> Int {
   var cost = 0
   for at, party in parties {
     if site != @booking(party).site { cost += 1 }
-    if at > 0 and @has_gap_between(parties[at - 1], party) { cost += gap_cost }
+    if @has_gap_before(parties, at) { cost += gap_cost }
   }
 
   cost

@@ -133,10 +133,10 @@ pub fn gaps(reservations: [Reservation], today: Day) -> Set<Gap> {
         and not can_sell_from(reservations, today, gap.site, gap.night))
   }
 
-  arrivals = Set.of(reservations.map(party => (party.site, Int(party.arrive))))
+  departures = Set.of(reservations.map(party => (party.site, Int(party.depart))))
   prove every site: Size {
     every day: Int {
-      arrivals.has((site, day)) == has_arrival(reservations, site, day)
+      departures.has((site, day)) == has_departure(reservations, site, day)
     }
   }
 
@@ -145,37 +145,40 @@ pub fn gaps(reservations: [Reservation], today: Day) -> Set<Gap> {
     invariant every gap: Gap {
       found.has(gap)
         == (is_gap(reservations, today, gap) and any earlier in 0..at {
-          reservations[earlier].site == gap.site and reservations[earlier].depart == gap.night
+          reservations[earlier].site == gap.site and reservations[earlier].arrive - 1 == gap.night
         })
     }
 
     invariant found.size == reservations[..at].count(each => is_gap(reservations, today, Gap {
       site: each.site,
-      night: each.depart,
+      night: each.arrive - 1,
     }))
 
-    proof gap_after(reservations, today, party)
-    if party.depart >= today
-        and not arrivals.has((party.site, Int(party.depart)))
-        and arrivals.has((party.site, party.depart + 1)) {
-      found.add(Gap { site: party.site, night: party.depart })
+    proof gap_before(reservations, today, party)
+    night = party.arrive - 1
+    if night >= today
+        and not departures.has((party.site, Int(party.arrive)))
+        and (night == today or departures.has((party.site, night))) {
+      found.add(Gap { site: party.site, night })
     }
   }
 
   found
 }
 
-spec fn has_arrival(reservations: [Reservation], site: Int, day: Int) -> Bool {
-  any party in reservations { party.site == site and party.arrive == day }
+spec fn has_departure(reservations: [Reservation], site: Int, day: Int) -> Bool {
+  any party in reservations { party.site == site and party.depart == day }
 }
 
-// With no double bookings, whoever has the site on the night after a party leaves arrives that day.
-proof fn gap_after(reservations: [Reservation], today: Day, party: Reservation) {
+// With no double bookings, whoever has the site on the night before a party comes leaves that day.
+proof fn gap_before(reservations: [Reservation], today: Day, party: Reservation) {
   require is_never_double_booked(reservations), reservations.has(party)
-  claim is_gap(reservations, today, Gap { site: party.site, night: party.depart })
-    == (party.depart >= today
-      and not has_arrival(reservations, party.site, party.depart)
-      and has_arrival(reservations, party.site, party.depart + 1))
+  claim is_gap(reservations, today, Gap { site: party.site, night: party.arrive - 1 })
+    == (party.arrive > today
+      and not has_departure(reservations, party.site, party.arrive)
+      and (party.arrive - 1 == today or has_departure(reservations, party.site, party.arrive - 1)))
+
+  stays_are_apart(reservations)
 }
 
 // With no double bookings, of any two parties on a site, one has left by the day that the other

@@ -13,8 +13,8 @@ test "a plan that closes a gap is offered" {
   plan = offer(ground, [1, 0, 0]) else panic("that closes a gap")
   expect plan.moved == [0]
   expect plan.reservations.map(party => party.site) == [1, 0, 0]
-  expect plan.closed.keys() == [Gap { site: 0, night: 13 }]
-  expect plan.created.is_empty()
+  expect plan.closed.keys() == [Gap { site: 0, night: 10 }, Gap { site: 0, night: 13 }]
+  expect plan.created.keys() == [Gap { site: 1, night: 10 }]
   expect plan.remaining.keys() == [Gap { site: 0, night: 16 }]
 }
 

@@ -4,7 +4,11 @@ import ./samples { plain_site, stay }
 
 // The sites aren't in the order of their names. Day 0 is 1970-01-01.
 fn ground_with(take reservations: List<Reservation>) -> Campground {
-  Campground { sites: ["Pine", "Ash", "Oak"].map(name => plain_site(name)), reservations, today: 0 }
+  Campground {
+    sites: ["Pine", "Ash", "Oak"].map(name => plain_site(name)),
+    reservations,
+    today: -1,
+  }
 }
 
 test "gaps are listed by night, and then in the order of the file of sites" {

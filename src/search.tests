@@ -23,7 +23,7 @@ test "a gap is worth closing however many parties that moves" {
   for day in 4..4 + party_count by 2 { reservations.push(stay(0, day, day + 2)) }
   for day in 5..5 + party_count by 2 { reservations.push(stay(1, day, day + 2)) }
 
-  ground = Campground { sites: [plain_site("A"), plain_site("B")], reservations, today: 0 }
+  ground = Campground { sites: [plain_site("A"), plain_site("B")], reservations, today: -1 }
   expect model.score(ground, best_placement(ground)) == (0, party_count)
 }
 
@@ -122,6 +122,12 @@ test "the sweep is repeated until it gains nothing" {
 
   expect best_placement(Campground { sites, reservations, today: 0 }, tries_per_pass: 0)
     == [0, 1, 2, 1]
+}
+
+test "tomorrow's arrival is moved to a site that's taken tonight" {
+  sites = List.filled_by(each(2, 30), number => plain_site("{number}"))
+  reservations: List<Reservation> = [stay(0, 1, 3), stay(1, 0, 1)]
+  expect best_placement(Campground { sites, reservations, today: 0 }, tries_per_pass: 0) == [1, 1]
 }
 
 test "a gap can be filled by a one-night stay from another site" {
