@@ -149,6 +149,27 @@ test "a party isn't moved just to leave tonight unsellable on another site" with
     """)
 }
 
+test "a swap with a month's stay is found among six sites" with scenarios {
+  rows = [
+    "R1,Ann Lee,A1,2027-06-08,2027-06-13,20,,no",
+    "R2,Bo Diaz,A1,2027-06-14,2027-06-17,20,,no",
+    "R3,Cy Park,A2,2027-06-13,2027-07-13,20,,no",
+  ]
+  expect_report(alike_sites + "T1,0,\nT2,0,\nT3,0,\nT4,0,\n", rows, """
+    Moving 2 parties takes the one-night gaps from 1 to 0.
+
+    Moves, to be made all together (2):
+      Reservation  Arrive      Depart      From  To  Guest
+      R3           2027-06-13  2027-07-13  A2    A1  Cy Park
+      R2           2027-06-14  2027-06-17  A1    A2  Bo Diaz
+
+    Gaps closed (1):
+      Night       Site
+      2027-06-13  A1
+
+    """)
+}
+
 const example_sites: [u8] = embed "../example/sites.csv"
 const example_bookings: [u8] = embed "../example/reservations.csv"
 
