@@ -74,3 +74,24 @@ pub fn with_guests(take ground: Campground, seed: u64) -> Campground {
   for edit party in ground.reservations { party.guest = guests[rng.below(guests.size)] }
   ground
 }
+
+const stay_lengths = [1, 2, 3, 4, 17, 30, 60]
+
+// Returns a campground on day 1 with a few stays on each site, many of which last for weeks.
+pub fn ground_with_long_stays(seed: u64, site_count: Size) -> Campground {
+  var rng = random.new(seed), reservations = List<Reservation>()
+  for site in 0..site_count {
+    var day = rng.below(4) + if rng.chance(0.3) { 28 } else { 0 }
+    for _ in 0..rng.between(1, 3) {
+      var party = stay(site, day, day + stay_lengths[rng.below(stay_lengths.size)])
+      party.is_guaranteed = rng.chance(0.2)
+      party.hookups = ["loop {site / 3}"]
+      day = party.depart + rng.below(3)
+      reservations.push(party)
+    }
+  }
+
+  // Each party fits only three sites, or else a single move would nearly always do.
+  sites = List.filled_by(site_count, site => Site { ..plain_site("{site}"), hookups: ["loop {site / 3}"] })
+  Campground { sites, reservations, today: 1 }
+}

@@ -62,7 +62,8 @@ test "a large campground's plan keeps the rules and closes most gaps" {
   expect best_placement(ground, tries_per_pass: 50) == placement
 }
 
-fn expect_no_better_move(ground: Campground, placement: [Size]) {
+// Tries every move of one party, and every exchange of two parties' sites.
+fn expect_no_better_step(ground: Campground, placement: [Size]) {
   expect model.is_allowed(ground, placement)
 
   score = model.score(ground, placement)
@@ -72,26 +73,57 @@ fn expect_no_better_move(ground: Campground, placement: [Size]) {
       other[party] = site
       expect not model.is_allowed(ground, other) or model.score(ground, other) >= score
     }
+
+    for partner in 0..party {
+      var other = copy placement
+      other.swap(party, partner)
+      expect not model.is_allowed(ground, other) or model.score(ground, other) >= score
+    }
   }
 }
 
-test "even with no sampling, no single move would improve the plan" {
+test "even with no sampling, no move or exchange would improve the plan" {
   ground = random_ground(u64(each(0..20)), 7, 16)
-  expect_no_better_move(ground, best_placement(ground, tries_per_pass: 0))
+  expect_no_better_step(ground, best_placement(ground, tries_per_pass: 0))
 }
 
-test "no single move would improve the plan, whatever the day" (
+test "no move or exchange would improve the plan, whatever the day" (
   seed: u64,
   today: SmallDay,
   tries_per_pass: SmallCount,
 ) {
   ground = Campground { ..random_ground(seed, 6, 20), today }
-  expect_no_better_move(ground, best_placement(ground, tries_per_pass))
+  expect_no_better_step(ground, best_placement(ground, tries_per_pass))
+}
+
+test "no move or exchange would improve the plan, however long the stays" (
+  seed: u64,
+  extra_sites: SmallCount,
+  tries_per_pass: SmallCount,
+) {
+  ground = samples.ground_with_long_stays(seed, 6 + extra_sites)
+  expect_no_better_step(ground, best_placement(ground, tries_per_pass))
+}
+
+test "an exchange is found however far the other stay runs, in either direction" {
+  sites = List.filled_by(6, number => Site {
+    ..plain_site("{number}"),
+    max_length: if number < 2 { 30 } else { 0 },
+  })
+
+  nights = each(3, 17, 18, 19, 400, 100_000)
+  var reservations: List<Reservation> = each(
+    [guaranteed(0, -2, 0), stay(0, 1, 3), stay(1, 0, nights)],
+    [guaranteed(0, 0, 2), stay(0, -3, -1), stay(1, -nights, 0)],
+  )
+  for edit party in reservations { party.vehicle_length = 20 }
+  expect best_placement(Campground { sites, reservations, today: -200_000 }, tries_per_pass: 0)
+    == [0, 1, 0]
 }
 
 test "a large campground's plan works around guests' bookings in a row" (seed: u64) {
   ground = with_guests(random_ground(seed, 6, 20), seed)
-  expect_no_better_move(ground, best_placement(ground, tries_per_pass: 3))
+  expect_no_better_step(ground, best_placement(ground, tries_per_pass: 3))
 }
 
 test "a sweep sends back a party that has no reason to move" {
