@@ -4,9 +4,6 @@
 - **Should fewer commas be allowed in a cell that spans lines?** The limit finds two stray quotes among
   rows that have all their cells. If a row between them is also short of a cell, or more quotes take in
   some of its commas, the cell looks just like a note that has to be accepted, and a row is still hidden.
-- **Is it worth moving a long stay?** With more than five sites, the search looks two weeks to either
-  side of a party that's beside a gap. It can miss a simple swap with a month's stay that runs beyond
-  that, and then say that no plan was found. Looking further would take longer.
 
 ## Rules that must always hold
 1. Every party keeps its dates, and spends its whole stay on one site.

@@ -7,6 +7,10 @@ pub data Window { from: Int, to: Int }
 
 pub fn Window.widened(self, days: Int) -> Window { Window { from: @from - days, to: @to + days } }
 
+pub fn Window.covering(self, other: Window) -> Window {
+  Window { from: min(@from, other.from), to: max(@to, other.to) }
+}
+
 pub const all_dates = Window { from: -1 << 32, to: 1 << 32 }
 
 // A party is a position in the campground's reservations.

@@ -92,6 +92,10 @@ pub fn ground_with_long_stays(seed: u64, site_count: Size) -> Campground {
   }
 
   // Each party fits only three sites, or else a single move would nearly always do.
-  sites = List.filled_by(site_count, site => Site { ..plain_site("{site}"), hookups: ["loop {site / 3}"] })
+  sites = List.filled_by(site_count, site => Site {
+    ..plain_site("{site}"),
+    hookups: ["loop {site / 3}"],
+  })
+
   Campground { sites, reservations, today: 1 }
 }

@@ -3,7 +3,7 @@
 // A small campground is solved exactly. In a larger one, the search goes round the trouble spots,
 // which are the parties that are beside a gap or have been moved. For each it picks a few sites and
 // the surrounding dates, and gives those their best arrangement. It ends with a sweep, after which
-// no single move would improve the plan.
+// no move of one party, and no exchange of two, would improve the plan.
 import random
 import ./arrange { max_lanes }
 import ./board { Board, Window, all_dates }
@@ -60,8 +60,27 @@ fn sweep(edit board: Board, gap_cost: Size) -> Bool {
 
 fn trade_with(edit board: Board, party: Size, site: Size, gap_cost: Size) -> Bool {
   current = board.placement[party]
-  window = board.dates(party).widened(max_margin_days)
-  site != current and board.rearrange([current, site], window, gap_cost, keeps_ties: false)
+  site != current
+    and board.rearrange(
+      [current, site],
+      trade_window(board, party, site),
+      gap_cost,
+      keeps_ties: false,
+    )
+}
+
+// Returns the weeks around a party, stretched over each stay on the other site that it might be
+// exchanged with. A stay that's two or more nights away is left out, since exchanging those is two
+// separate moves, and only helps if one of them does.
+fn trade_window(board: Board, party: Size, site: Size) -> Window {
+  var window = board.dates(party).widened(max_margin_days)
+  for other in board.occupants(site, board.dates(party).widened(2)) {
+    // Stretching only over empty nights keeps a long stay from adding to the work.
+    in_the_way = board.occupants(board.placement[party], board.dates(other))
+    if in_the_way.all(each => each == party) { window = window.covering(board.dates(other)) }
+  }
+
+  window
 }
 
 // Makes one pass, in which every trouble spot is tried at least once. Returns true if it gained.
