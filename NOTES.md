@@ -1,9 +1,10 @@
 # Notes
 
 ## Open questions about the spec
-- **Should fewer commas be allowed in a cell that spans lines?** The limit finds two stray quotes among
+- **Should the limit on commas in a cell that spans lines be lower?** It finds two stray quotes among
   rows that have all their cells. If a row between them is also short of a cell, or more quotes take in
-  some of its commas, the cell looks just like a note that has to be accepted, and a row is still hidden.
+  some of its commas, the cell can look just like a note that has to be accepted. A row is then still
+  hidden. A lower limit would catch more of those, and refuse more real notes.
 
 ## Rules that must always hold
 1. Every party keeps its dates, and spends its whole stay on one site.
@@ -40,7 +41,7 @@
   group that has several sites needs an id for each.
 - Column, site, hookup and guest names are compared without regard to case or the spaces around them.
   Ids are compared with their case.
-- Whether a guest's bookings are in a row is judged as they're given, and not as a plan would leave them.
+- Whether a guest's bookings are in a row is judged on the bookings as given, before any plan.
 - Hookups are separated by spaces, commas or semicolons, and `none` means none. One doesn't stand in
   for another, so a site that offers both 30amp and 50amp has to list both.
 - There's no fixed list of hookups. Any word is one, even in a remark such as `sewer broken`.
