@@ -1,10 +1,7 @@
 # Notes
 
 ## Open questions about the spec
-- **Should the limit on commas in a cell that spans lines be lower?** It finds two stray quotes among
-  rows that have all their cells. If a row between them is also short of a cell, or more quotes take in
-  some of its commas, the cell can look just like a note that has to be accepted. A row is then still
-  hidden. A lower limit would catch more of those, and refuse more real notes.
+None.
 
 ## Rules that must always hold
 1. Every party keeps its dates, and spends its whole stay on one site.
@@ -17,8 +14,14 @@
 7. The moves that are shown are the plan's own, each once.
 8. No site, and no stay that ends today or later, is lost or altered as the files are read.
 9. Files that keep the rules are accepted, and a proposal that keeps them and has fewer gaps is offered.
-10. Stray quotes never hide a booking or a site in a file that's accepted (but see the question above).
+10. A cell that spans lines is refused if it has as many commas as separate the header's columns. So two
+    stray quotes never hide a booking or a site among rows that have all their cells.
 11. A guest's bookings in a row on one site, under one name, never move.
+12. Any choice of a plan's steps, made in any order with the rest skipped, books no site twice, and lowers
+    the gaps by exactly the sum that their titles give.
+13. Every move is in exactly one step, and every step saves at least one gap, with or without `--steps`.
+14. No plan moves more parties than `--max-moves`, or anyone who arrives before `--move-from` or after
+    `--move-until`.
 
 ## Other rules
 - A party that's due today counts as arrived, since the files don't say who has checked in.
@@ -33,6 +36,8 @@
 - An empty line is skipped, and so is a full row of blank cells. Any other row with too few or too many
   cells is refused, even a line of spaces. Rows below that, or below a quote that CSV doesn't allow,
   aren't checked.
+- The limit on commas in a cell that spans lines is settled, since a lower one would refuse more real
+  notes. Stray quotes can still hide a row that's short of a cell, or whose commas more quotes take in.
 - A header that spans lines, with no rows below it, is refused if its first line names every column
   that's needed and its second has as many commas, since that line could be a row.
 - A carriage return by itself, inside quotes, counts as a line break.
@@ -50,3 +55,6 @@
 - A stay of one night is accepted, and may be moved to fill a gap.
 - Moves are listed by arrival date, and then in the order of the file of reservations. Gaps are listed
   by night, and then in the order of the file of sites.
+- The plan "without `--max-moves`", which a limited plan is compared with, has the same dates to move
+  from and until.
+- Bookings with no gaps get the usual line that says so, whatever the limits.
