@@ -23,7 +23,24 @@ pub data Reservation {
   is_guaranteed: Bool,
 } where arrive < depart
 
-pub data Campground { sites: List<Site>, reservations: List<Reservation>, today: Day }
+// What the manager allows a plan to do. The dates are the first and last arrivals that may move.
+pub data Limits { move_from: Day? = none, move_until: Day? = none }
+
+pub data Campground {
+  sites: List<Site>,
+  reservations: List<Reservation>,
+  today: Day,
+  limits: Limits = Limits {},
+}
+
+spec fn is_within_dates(limits: Limits, arrive: Day) -> Bool {
+  not (limits.move_from is some(first) and arrive < first)
+    and not (limits.move_until is some(last) and arrive > last)
+}
+
+fn Limits.covers(self, arrive: Day) -> Bool {
+  (@move_from else arrive) <= arrive <= (@move_until else arrive)
+}
 
 pub fn Site.is_long_enough(self, party: Reservation) -> Bool { party.vehicle_length <= @max_length }
 
@@ -56,9 +73,12 @@ pub spec fn is_extended_by(first: Reservation, second: Reservation) -> Bool {
 
 // A party that's due today may have checked in already, so it counts as having arrived.
 pub spec fn may_move(ground: Campground, party: Reservation) -> Bool {
-  not party.is_guaranteed and party.arrive > ground.today and every other in ground.reservations {
-    not is_extended_by(party, other) and not is_extended_by(other, party)
-  }
+  not party.is_guaranteed
+    and party.arrive > ground.today
+    and is_within_dates(ground.limits, party.arrive)
+    and every other in ground.reservations {
+      not is_extended_by(party, other) and not is_extended_by(other, party)
+    }
 }
 
 // Returns whether each reservation may move.
@@ -75,6 +95,9 @@ pub fn Campground.movable(self) -> List<Bool> {
     is_part_of_longer_stay = guest != ""
       and (arrivals.has((party.site, party.depart, guest))
         or departures.has((party.site, party.arrive, guest)))
-    not party.is_guaranteed and party.arrive > @today and not is_part_of_longer_stay
+    not party.is_guaranteed
+      and party.arrive > @today
+      and @limits.covers(party.arrive)
+      and not is_part_of_longer_stay
   })
 }

@@ -1,10 +1,10 @@
-// gapcloser SITES RESERVATIONS --today DATE
+// gapcloser SITES RESERVATIONS --today DATE [--move-from DATE] [--move-until DATE]
 import cli
 import io
 import system
 import time
 import ./calendar
-import ./campground { Campground }
+import ./campground { Campground, Limits }
 import ./input
 import ./plan
 import ./report
@@ -16,11 +16,28 @@ data Options {
   // a CSV file with the columns id, site, arrive, depart, vehicle_length, hookups, guaranteed and
   // optionally guest
   reservations: cli.File,
-  today: time.Date,  // today's date, such as 2027-06-10
-}
+  today: time.Date,        // today's date, such as 2027-06-10
+  move_from: time.Date?,   // move only parties that arrive on or after this date
+  move_until: time.Date?,  // move only parties that arrive on or before this date
+} where are_in_order(move_from, move_until), "--move-from is later than --move-until"
 
 Options is cli.Cli {
-  sites as "SITES", reservations as "RESERVATIONS", today as "--today DATE"
+  sites as "SITES",
+  reservations as "RESERVATIONS",
+  today as "--today DATE",
+  move_from as "--move-from DATE",
+  move_until as "--move-until DATE"
+}
+
+fn are_in_order(from: time.Date?, until: time.Date?) -> Bool {
+  not (from is some(first) and until is some(last) and first.day_number() > last.day_number())
+}
+
+fn Options.limits(self) -> Limits {
+  Limits {
+    move_from: @move_from.map(date => date.day_number()),
+    move_until: @move_until.map(date => date.day_number()),
+  }
 }
 
 const rejected_code: u8 = 1
@@ -69,7 +86,7 @@ fn main() -> u8 {
   claim never uses files except [files.read]
   claim never uses programs
 
-  // The advice is about the two files and the date that the command line gives.
+  // The advice is about the two files, the date and the limits that the command line gives.
   claim before input.read_sites(text) {
     any cli.read<Options>(_, _, _, _, _) returned options {
       any io.read_text(path, _) returned contents {
@@ -90,7 +107,7 @@ fn main() -> u8 {
     input.read_sites(_) returned ground.sites
       and input.read_reservations(_, ground.sites, ground.today) returned ground.reservations
       and any cli.read<Options>(_, _, _, _, _) returned options {
-        ground.today == options.today.day_number()
+        ground.today == options.today.day_number() and ground.limits == options.limits()
       }
   }
 
@@ -114,7 +131,7 @@ fn main() -> u8 {
     return report_problems(options.reservations, e)
   }
 
-  ground = Campground { sites, reservations, today }
+  ground = Campground { sites, reservations, today, limits: options.limits() }
   text = advice(ground)
   io.with_stdout(add => add(text)) catch e {
     return io.report(lost_output_code, "gapcloser: the output is incomplete: {e}")

@@ -82,10 +82,10 @@ test "a plan shows its moves, and the gaps that it closes, creates and leaves" w
 
 const alike_sites = "site,max_length,hookups\nA1,40,\nA2,40,\n"
 
-fn expect_report(site_file: Str, rows: [Str], expected: Str) {
+fn expect_report(site_file: Str, rows: [Str], expected: Str, options: Str = "") {
   with_bookings(rows, () => {
     write_file("sites.csv", site_file)
-    expect run_command(command) == CommandResult { stdout: expected }
+    expect run_command("{command} {options}") == CommandResult { stdout: expected }
   })
 }
 
@@ -319,4 +319,85 @@ test "a reader that goes away ends the tool with 141" with scenarios {
     process.close_output()
     expect process.wait_for_exit(1m) == 141
   })
+}
+
+test "only parties that arrive within the dates move, and gaps on all dates are listed"
+    with scenarios {
+  rows = [
+    "R1,Ann Lee,A1,2027-06-08,2027-06-13,20,,no",
+    "R2,Bo Diaz,A1,2027-06-14,2027-06-16,20,,no",
+    "R3,Cy Park,A1,2027-06-18,2027-06-20,20,,yes",
+    "R4,Di Shah,A1,2027-06-21,2027-06-23,20,,no",
+    "R5,Ed Novak,A1,2027-06-25,2027-06-27,20,,yes",
+    "R6,Flo Okoye,A1,2027-06-27,2027-06-30,20,,no",
+    "R7,Gus Hart,A1,2027-07-01,2027-07-03,20,,yes",
+    "R8,Hal Ito,A1,2027-07-04,2027-07-06,20,,no",
+  ]
+  expected = """
+    Moving 2 parties takes the one-night gaps from 4 to 2.
+
+    Moves, to be made all together (2):
+      Reservation  Arrive      Depart      From  To  Guest
+      R4           2027-06-21  2027-06-23  A1    A2  Di Shah
+      R6           2027-06-27  2027-06-30  A1    A2  Flo Okoye
+
+    Gaps closed (2):
+      Night       Site
+      2027-06-20  A1
+      2027-06-30  A1
+
+    Gaps that remain (2):
+      Night       Site
+      2027-06-13  A1
+      2027-07-03  A1
+
+    """
+  expect_report(alike_sites, rows, expected, "--move-from 2027-06-21 --move-until 2027-06-27")
+}
+
+test "a report with no plan says if there were limits, unless there are no gaps" with scenarios {
+  limit = each("--move-from 2027-06-15", "--move-until 2027-06-13", "--move-until 2020-01-01")
+  rows = ["R1,Ann,A1,2027-06-09,2027-06-13,0,,no", "R2,Bo,A1,2027-06-14,2027-06-16,0,,no"]
+  with_bookings(rows, () => {
+    expect run_command("{command} {limit}") == CommandResult {
+      stdout: """
+        No plan was found within the limits, so the bookings stay as they are.
+
+        Gaps that remain (1):
+          Night       Site
+          2027-06-13  A1
+
+        """,
+    }
+
+    write_file("bookings.csv", header)
+    expect run_command("{command} {limit}") == run_command(command)
+  })
+}
+
+test "a limit that holds nobody back changes nothing" with scenarios {
+  limit = each("--move-from 2020-01-01", "--move-from 2027-06-14 --move-until 2027-06-14")
+  rows = ["R1,Ann,A1,2027-06-09,2027-06-13,0,,no", "R2,Bo,A1,2027-06-14,2027-06-16,0,,no"]
+  with_bookings(rows, () => {
+    expect run_command("{command} {limit}") == run_command(command)
+  })
+}
+
+// Only the first line counts, since a line of usage would name every option.
+fn expect_refusal(options: Str, named: [Str]) {
+  with_bookings([], () => {
+    outcome = run_command("{command} {options}")
+    expect outcome.exit_code == 2 and outcome.stdout == ""
+    for name in named { expect outcome.stderr.lines()[0].contains(name) }
+  })
+}
+
+test "a bad date is refused by its option's name" with scenarios {
+  option = each("--move-from", "--move-until")
+  date = each("2027-02-30", "soon", "")
+  expect_refusal("{option} {date}", [option])
+}
+
+test "dates that are out of order are refused by both names" with scenarios {
+  expect_refusal("--move-from 2027-06-20 --move-until 2027-06-19", ["--move-from", "--move-until"])
 }

@@ -75,6 +75,8 @@ pub fn is_allowed(ground: Campground, placement: [Size]) -> Bool {
     has_arrived = party.arrive <= ground.today
     if placement[at] != party.site {
       if party.is_guaranteed or has_arrived { return false }
+      if ground.limits.move_from is some(first) and party.arrive < first { return false }
+      if ground.limits.move_until is some(last) and party.arrive > last { return false }
       if is_part_of_longer_stay(ground.reservations, party) { return false }
     }
 

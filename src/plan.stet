@@ -73,6 +73,16 @@ pub fn offer(ground: Campground, placement: [Size]) -> Plan? {
     }
   }
 
+  // Nobody who moves arrives outside the manager's dates.
+  claim if succeeds and result is some(plan) {
+    every at, party in before {
+      if plan.reservations[at].site != party.site {
+        (if ground.limits.move_from is some(first) { party.arrive >= first })
+          and (if ground.limits.move_until is some(last) { party.arrive <= last })
+      }
+    }
+  }
+
   // A guest's bookings in a row on one site stay there.
   claim if succeeds and result is some(plan) {
     every first, one in before {

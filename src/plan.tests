@@ -1,4 +1,4 @@
-import ./campground { Site }
+import ./campground { Limits, Site }
 import ./model
 import ./samples { guaranteed, plain_site, random_ground, stay, with_guests }
 
@@ -45,6 +45,16 @@ test "a proposal that would harm a guest is refused, though it closes a gap" {
   expect offer(ground, [0, 3, 0, 1]) fails :unsuitable_site
   expect offer(ground, [0, 1, 0, 1]) fails :double_booking
   expect offer(ground, [0, 1, 0, 2]) is not none
+}
+
+test "a party may move only if it arrives within the dates, however late it leaves" {
+  var ground = ground_with([stay(0, 9, 13), stay(0, 14, 16)])
+  ground.limits = each(Limits { move_from: 14, move_until: 14 }, Limits { move_from: 2 })
+  expect offer(ground, [0, 1]) is not none
+  expect offer(ground, [1, 0]) fails :fixed_party_moved
+
+  ground.limits = each(Limits { move_from: 15 }, Limits { move_until: 13 })
+  expect offer(ground, [0, 1]) fails :fixed_party_moved
 }
 
 test "every proposal for a small campground is judged as a night-by-night count would" (seed: u64) {

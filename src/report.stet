@@ -2,7 +2,7 @@
 import time
 import unicode
 import ./calendar { Gap }
-import ./campground { Campground, Day }
+import ./campground { Campground, Day, Limits }
 import ./plan { Plan }
 
 fn date_text(day: Int) -> Text { "{time.Date.from_day_number(Day(day))}" }
@@ -27,7 +27,13 @@ pub fn without_plan(ground: Campground, gaps: Set<Gap>) -> Text {
     return "There are no one-night gaps, so the bookings stay as they are.\n"
   }
 
-  "No plan was found that leaves fewer one-night gaps, so the bookings stay as they are.\n"
+  wanted = if ground.limits == Limits {} {
+    "that leaves fewer one-night gaps"
+  } else {
+    "within the limits"
+  }
+
+  "No plan was found {wanted}, so the bookings stay as they are.\n"
     + gap_section("Gaps that remain", ground, gaps)
 }
 

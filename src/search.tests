@@ -1,4 +1,4 @@
-import ./campground { Reservation, Site }
+import ./campground { Limits, Reservation, Site }
 import ./model
 import ./samples { SmallDay, guaranteed, plain_site, random_ground, stay, with_guests }
 
@@ -172,4 +172,10 @@ test "a gap can be filled by a one-night stay from another site" {
   ]
   expect best_placement(Campground { sites, reservations, today: 0 }, tries_per_pass: 0)
     == [site, site, site]
+}
+
+test "a large campground's plan keeps to the dates" (seed: u64, first: SmallDay, days: SmallDay) {
+  limits = Limits { move_from: first, move_until: first + days }
+  ground = Campground { ..random_ground(seed, 6, 20), limits }
+  expect_no_better_step(ground, best_placement(ground, tries_per_pass: 3))
 }
