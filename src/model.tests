@@ -98,3 +98,23 @@ pub fn best_score(ground: Campground) -> (Int, Int)? {
     .map(placement => score(ground, placement))
     .min()
 }
+
+fn are_linked(ground: Campground, placement: [Size], one: Size, other: Size) -> Bool {
+  (first, second) = (ground.reservations[one], ground.reservations[other])
+  nights_between = max(first.arrive, second.arrive) - min(first.depart, second.depart)
+  nights_between <= 1
+    and [first.site, placement[one]].any(site => site == second.site or site == placement[other])
+}
+
+// Returns the parties in each step, all in the order of the reservations.
+pub fn steps(ground: Campground, placement: [Size]) -> List<List<Size>> {
+  var found = List<List<Size>>()
+  for at, party in ground.reservations {
+    if placement[at] == party.site { continue }
+    linked = found.filter(step => step.any(other => are_linked(ground, placement, at, other)))
+    found.retain(step => not linked.has(step))
+    found.push(linked.flat_map(step => step).sorted() + [at])
+  }
+
+  found.sorted()
+}
