@@ -1,6 +1,7 @@
 // The search's working copy of the bookings, which it improves a few sites at a time.
 import ./arrange { Lane, leaves_gap, long_ago, max_lanes }
-import ./campground { Campground, Length, Reservation }
+import ./campground { Campground, Day, Length, Reservation }
+import ./steps
 
 // The nights from `from` up to, but not including, `to`.
 pub data Window { from: Int, to: Int }
@@ -12,6 +13,8 @@ pub fn Window.covering(self, other: Window) -> Window {
 }
 
 pub const all_dates = Window { from: -1 << 32, to: 1 << 32 }
+
+pub data Move { party: Size, site: Size }
 
 // A party is a position in the campground's reservations.
 pub type Board {
@@ -168,4 +171,77 @@ fn Board.replace_occupants(edit self, site: Size, window: Window, parties: [Size
   all.truncate(start)
   all.extend(parties)
   all.extend(later)
+}
+
+// Returns how many more gaps the site has with the party on it than without, once `leaving` has
+// left. It's none if someone else is in the way.
+fn Board.gaps_added(self, party: Size, site: Size, leaving: Size? = none) -> Int? {
+  booking = @booking(party)
+  var empty_from = long_ago, next_arrival: Day? = none
+  for other in @occupants(site, @dates(party).widened(2)) {
+    if other == party or other == leaving { continue }
+    neighbor = @booking(other)
+    if neighbor.arrive >= booking.depart {
+      next_arrival = neighbor.arrive
+      break
+    }
+
+    if neighbor.depart > booking.arrive { return none }
+    empty_from = neighbor.depart
+  }
+
+  var added = 0
+  if leaves_gap(empty_from, booking.arrive, @ground.today) { added += 1 }
+  if next_arrival is some(day) {
+    if leaves_gap(booking.depart, day, @ground.today) { added += 1 }
+    if leaves_gap(empty_from, day, @ground.today) { added -= 1 }
+  }
+
+  added
+}
+
+// Makes moves that fit when they're made together. Returns how many fewer gaps there are.
+pub fn Board.make(edit self, moves: [Move]) -> ignorable Int {
+  var saving = 0
+  for Move { party, .. } in moves {
+    site = @placement[party]
+    saving += (@gaps_added(party, site) else panic("a party fits where it is"))
+    (at, _) = @span(site, @dates(party))
+    _ = @parties_on[site].remove(at)
+  }
+
+  for Move { party, site } in moves {
+    saving -= (@gaps_added(party, site) else panic("the moves fit"))
+    (at, _) = @span(site, @dates(party))
+    @parties_on[site].insert(at, party)
+    @placement[party] = site
+  }
+
+  saving
+}
+
+pub fn Board.move_back(self, party: Size) -> Move { Move { party, site: @booking(party).site } }
+
+// A step that has been undone, and how many gaps it would save.
+pub data UndoneStep { moves: List<Move>, saving: Int }
+
+// Sends every party back to the site that it booked.
+pub fn Board.undo_steps(edit self) -> List<UndoneStep> {
+  var undone = List<UndoneStep>()
+  for group in steps.linked_groups(@ground.reservations, @placement) {
+    moves = group.map(party => Move { party, site: @placement[party] })
+    undone.push(UndoneStep { moves, saving: -@make(group.map(party => @move_back(party))) })
+  }
+
+  undone
+}
+
+// Undoes each step that saves nothing. Returns true if there was one.
+pub fn Board.drop_useless_steps(edit self) -> Bool {
+  undone = @undo_steps()
+  for step in undone {
+    if step.saving > 0 { @make(step.moves) }
+  }
+
+  undone.any(step => step.saving <= 0)
 }

@@ -67,3 +67,38 @@ test "no step double-books a site or adds to the cost" (
     cost = new_cost
   }
 }
+
+test "three parties that change places for nothing are sent back, and a useful step is kept" {
+  ground = ground_with([
+    stay(0, 2, 4),
+    stay(1, 2, 4),
+    stay(2, 2, 4),
+    stay(3, 2, 4),
+    stay(3, 5, 7),
+    stay(3, 8, 9),
+  ])
+  var board = Board(ground)
+  expect board.make([0, 1, 2].map(party => Move { party, site: (party + 1) % 3 })) == 0
+  expect board.make([Move { party: 5, site: 0 }]) == 1
+
+  expect board.drop_useless_steps()
+  expect not board.drop_useless_steps()
+  expect board.placement == [0, 1, 2, 3, 3, 0]
+}
+
+test "a move saves what a night-by-night count says" (seed: u64, today: SmallDay) {
+  ground = Campground { ..samples.random_ground(seed, 4, 16), today }
+  var board = Board(ground), saving = 0
+  for party in 0..ground.reservations.size {
+    for site in 0..4 {
+      var placement = copy board.placement
+      placement[party] = site
+      fits = not model.is_double_booked(model.placed(ground, placement))
+      expect (board.gaps_added(party, site) is not none) == fits
+      if not fits { continue }
+
+      saving += board.make([Move { party, site }])
+      expect board.placement == placement and saving == model.gaps_saved(ground, placement)
+    }
+  }
+}

@@ -118,3 +118,18 @@ pub fn steps(ground: Campground, placement: [Size]) -> List<List<Size>> {
 
   found.sorted()
 }
+
+// Returns the placement in which only these parties make their moves.
+pub fn only_moving(ground: Campground, placement: [Size], parties: [Size]) -> List<Size> {
+  List.filled_by(placement.size, at => {
+    if parties.has(at) { placement[at] } else { ground.reservations[at].site }
+  })
+}
+
+pub fn gaps_saved(ground: Campground, placement: [Size]) -> Int {
+  gaps(ground.reservations, ground.today).size - score(ground, placement).0
+}
+
+pub fn has_useless_step(ground: Campground, placement: [Size]) -> Bool {
+  steps(ground, placement).any(step => gaps_saved(ground, only_moving(ground, placement, step)) < 1)
+}

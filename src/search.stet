@@ -3,7 +3,7 @@
 // A small campground is solved exactly. In a larger one, the search goes round the trouble spots,
 // which are the parties that are beside a gap or have been moved. For each it picks a few sites and
 // the surrounding dates, and gives those their best arrangement. It ends with a sweep, after which
-// no move of one party, and no exchange of two, would improve the plan.
+// no move of one party, and no exchange of two, would improve the plan, and every step saves a gap.
 import random
 import ./arrange { max_lanes }
 import ./board { Board, Window, all_dates }
@@ -37,7 +37,7 @@ pub fn best_placement(
     }
   }
 
-  while sweep(edit board, gap_cost) {}
+  while sweep(edit board, gap_cost) or board.drop_useless_steps() {}
   board.placement
 }
 

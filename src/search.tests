@@ -65,6 +65,7 @@ test "a large campground's plan keeps the rules and closes most gaps" {
 // Tries every move of one party, and every exchange of two parties' sites.
 fn expect_no_better_step(ground: Campground, placement: [Size]) {
   expect model.is_allowed(ground, placement)
+  expect not model.has_useless_step(ground, placement)
 
   score = model.score(ground, placement)
   for party in 0..placement.size {
@@ -178,4 +179,9 @@ test "a large campground's plan keeps to the dates" (seed: u64, first: SmallDay,
   limits = Limits { move_from: first, move_until: first + days }
   ground = Campground { ..random_ground(seed, 6, 20), limits }
   expect_no_better_step(ground, best_placement(ground, tries_per_pass: 3))
+}
+
+test "a step that saves nothing is dropped, where the sweep alone would keep it" {
+  ground = random_ground(10_441, 6, 60)  // About one campground in 10,000 of this size has one.
+  expect not model.has_useless_step(ground, best_placement(ground, tries_per_pass: 0))
 }
