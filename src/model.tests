@@ -133,3 +133,10 @@ pub fn gaps_saved(ground: Campground, placement: [Size]) -> Int {
 pub fn has_useless_step(ground: Campground, placement: [Size]) -> Bool {
   steps(ground, placement).any(step => gaps_saved(ground, only_moving(ground, placement, step)) < 1)
 }
+
+// Returns every choice of the numbers below `count`.
+pub fn all_choices(count: Size) -> List<List<Size>> {
+  var all: List<List<Size>> = [[]]
+  for number in 0..count { all += all.map(choice => choice + [number]) }
+  all
+}

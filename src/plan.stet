@@ -2,6 +2,7 @@
 // each reservation, and every rule is checked here.
 import ./calendar { Gap, gap_count, is_gap, is_never_double_booked }
 import ./campground { Campground, Reservation, is_extended_by, is_suitable, may_move }
+import ./steps { Step }
 
 pub type Plan {
   pub readonly reservations: List<Reservation>,  // All of them, as they'd be after the moves.
@@ -9,10 +10,11 @@ pub type Plan {
   pub readonly closed: Set<Gap>,
   pub readonly created: Set<Gap>,
   pub readonly remaining: Set<Gap>,  // The gaps that are there both before and after.
+  pub readonly steps: List<Step>,
 }
 
-// The failure for a proposal that would harm a guest, which only a bug in the search could cause.
-pub type BrokenRule = unsuitable_site | fixed_party_moved | double_booking
+// The failure for a proposal that breaks a rule, which only a bug in the search could cause.
+pub type BrokenRule = unsuitable_site | fixed_party_moved | double_booking | useless_step
 
 // The reservations, with each on the site at the same position in `placement`.
 spec fn placed(reservations: [Reservation], placement: [Size]) -> [Reservation] {
@@ -41,7 +43,7 @@ pub fn offer(ground: Campground, placement: [Size]) -> Plan? {
   claim terminates
 
   // A proposal is refused only if it breaks a rule.
-  claim succeeds
+  claim (succeeds or fails BrokenRule.useless_step)
     == (is_never_double_booked(after)
       and every at, party in before { may_have(ground, party, placement[at]) })
 
@@ -147,5 +149,15 @@ pub fn offer(ground: Campground, placement: [Size]) -> Plan? {
   closed = old_gaps.difference(new_gaps)
   created = new_gaps.difference(old_gaps)
   if created.size >= closed.size { return none }
-  Plan { reservations, moved, closed, created, remaining: old_gaps.intersection(new_gaps) }
+
+  split = steps.split(ground.reservations, placement, closed, created)
+  if split.any(step => step.saving() < 1) { fail BrokenRule.useless_step }
+  Plan {
+    reservations,
+    moved,
+    closed,
+    created,
+    remaining: old_gaps.intersection(new_gaps),
+    steps: split,
+  }
 }

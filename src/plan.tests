@@ -1,5 +1,6 @@
 import ./campground { Limits, Site }
 import ./model
+import ./search
 import ./samples { guaranteed, plain_site, random_ground, stay, with_guests }
 
 // Returns a campground of three sites, of which the last is for tents, on day 10.
@@ -69,8 +70,37 @@ test "every proposal for a small campground is judged as a night-by-night count 
     }
 
     (gaps_after, move_count) = model.score(ground, placement)
+    if gaps_after < gaps_before and model.has_useless_step(ground, placement) {
+      expect offer(ground, placement) fails :useless_step
+      continue
+    }
+
     offered = offer(ground, placement)
     expect (offered is not none) == (gaps_after < gaps_before)
     if offered is some(plan) { expect plan.moved.size == move_count }
+  }
+}
+
+test "a plan with a step that saves nothing is refused" {
+  ground = ground_with([stay(0, 9, 13), stay(0, 14, 16), stay(0, 18, 20)])
+  expect offer(ground, [0, 1, 1]) fails :useless_step
+}
+
+test "any choice of steps books no site twice, and closes and creates just their gaps" (seed: u64) {
+  ground = random_ground(seed, 4, 20)
+  placement = search.best_placement(ground)
+  plan = offer(ground, placement) else return
+  expect plan.steps.flat_map(step => step.moved).sorted() == plan.moved
+
+  for choice in model.all_choices(plan.steps.size) {
+    chosen = choice.map(number => plan.steps[number])
+    partial = model.only_moving(ground, placement, chosen.flat_map(step => step.moved))
+    expect model.is_allowed(ground, partial)
+    expect model.gaps_saved(ground, partial) == chosen.sum(step => step.saving())
+
+    var gaps = plan.remaining.union(plan.closed)
+    for step in chosen { gaps = gaps.difference(step.closed).union(step.created) }
+    expect gaps.map(gap => (Int(gap.site), gap.night)).sorted()
+      == model.gaps(model.placed(ground, partial), ground.today)
   }
 }

@@ -29,10 +29,11 @@ test "gaps are listed by night, and then in the order of the file of sites" {
 }
 
 test "moves are listed by arrival, and then in the order of the file of reservations" {
-  ground = ground_with([stay(0, 20, 22), stay(1, 4, 19), stay(0, 4, 6), stay(0, 1, 3)])
-  found = plan.offer(ground, [1, 2, 1, 0]) else panic("that closes a gap")
+  ground =
+    ground_with([stay(0, 20, 22), stay(1, 4, 19), stay(0, 4, 6), stay(0, 1, 3), stay(0, 23, 25)])
+  found = plan.offer(ground, [1, 2, 1, 0, 0]) else panic("that closes both gaps")
   expect with_plan(ground, found) == """
-    Moving 3 parties takes the one-night gaps from 1 to 0.
+    Moving 3 parties takes the one-night gaps from 2 to 0.
 
     Moves, to be made all together (3):
       Reservation  Arrive      Depart      From  To   Guest
@@ -40,9 +41,10 @@ test "moves are listed by arrival, and then in the order of the file of reservat
       0/4          1970-01-05  1970-01-07  Pine  Ash
       0/20         1970-01-21  1970-01-23  Pine  Ash
 
-    Gaps closed (1):
+    Gaps closed (2):
       Night       Site
       1970-01-04  Pine
+      1970-01-23  Pine
 
     """
 }

@@ -1,7 +1,13 @@
 // Splits a plan's moves into steps, each of which can be made or skipped by itself.
 //
 // `placement` has the site that the plan gives each of the reservations in `before`.
+import ./calendar { Gap }
 import ./campground { Reservation }
+
+// A move and all those that are linked to it, with the gaps that they close and create.
+pub data Step { moved: List<Size>, closed: Set<Gap>, created: Set<Gap> }
+
+pub fn Step.saving(self) -> Int { @closed.size - @created.size }
 
 // Returns true if the stays overlap, or have at most one night between them.
 fn are_close(one: Reservation, other: Reservation) -> Bool {
@@ -50,4 +56,32 @@ pub fn linked_groups(before: [Reservation], placement: [Size]) -> List<List<Size
   }
 
   groups
+}
+
+// Returns true if the party, on its way to `site`, frees or takes the gap's night or one beside it.
+fn affects(party: Reservation, site: Size, gap: Gap) -> Bool {
+  (gap.site == party.site or gap.site == site) and party.arrive - 1 <= gap.night <= party.depart
+}
+
+fn affected_gaps(
+  before: [Reservation],
+  placement: [Size],
+  group: [Size],
+  gaps: Set<Gap>,
+) -> Set<Gap> {
+  gaps.filter(gap => group.any(at => affects(before[at], placement[at], gap)))
+}
+
+// Shares out the moves, and the gaps that the whole plan closes and creates.
+pub fn split(
+  before: [Reservation],
+  placement: [Size],
+  closed: Set<Gap>,
+  created: Set<Gap>,
+) -> List<Step> {
+  linked_groups(before, placement).map(group => Step {
+    moved: group,
+    closed: affected_gaps(before, placement, group, closed),
+    created: affected_gaps(before, placement, group, created),
+  })
 }
