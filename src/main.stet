@@ -1,4 +1,4 @@
-// gapcloser SITES RESERVATIONS --today DATE [--move-from DATE] [--move-until DATE]
+// gapcloser SITES RESERVATIONS --today DATE [--move-from DATE] [--move-until DATE] [--steps]
 import cli
 import io
 import system
@@ -19,6 +19,7 @@ data Options {
   today: time.Date,        // today's date, such as 2027-06-10
   move_from: time.Date?,   // move only parties that arrive on or after this date
   move_until: time.Date?,  // move only parties that arrive on or before this date
+  steps: Bool,             // show the plan in steps, each of which can be made or skipped by itself
 } where are_in_order(move_from, move_until), "--move-from is later than --move-until"
 
 Options is cli.Cli {
@@ -53,11 +54,11 @@ fn report_problems(file: cli.File, rejected: input.Rejected) -> u8 {
   rejected_code
 }
 
-fn advice(ground: Campground) -> Text {
+fn advice(ground: Campground, shows_steps: Bool) -> Text {
   proved require calendar.is_never_double_booked(ground.reservations)
 
   // The plan that's shown is one that passed the check for these bookings.
-  claim before report.with_plan(shown_ground, shown_plan) {
+  claim before report.with_plan(shown_ground, shown_plan, _) {
     shown_ground == ground and any plan.offer(checked, _) returned offered {
       checked == ground and offered is some(found) and identical(found, shown_plan)
     }
@@ -77,7 +78,7 @@ fn advice(ground: Campground) -> Text {
   }
 
   match offered {
-    some(found) => report.with_plan(ground, found)
+    some(found) => report.with_plan(ground, found, shows_steps)
     none => report.without_plan(ground, calendar.gaps(ground.reservations, ground.today))
   }
 }
@@ -103,7 +104,7 @@ fn main() -> u8 {
     }
   }
 
-  claim before advice(ground) {
+  claim before advice(ground, _) {
     input.read_sites(_) returned ground.sites
       and input.read_reservations(_, ground.sites, ground.today) returned ground.reservations
       and any cli.read<Options>(_, _, _, _, _) returned options {
@@ -113,7 +114,7 @@ fn main() -> u8 {
 
   // Exit code 0 means that the advice was printed whole, and output that's lost gets 3.
   claim if result == 0 {
-    any advice(_) returned text { io.printed() == text }
+    any advice(_, _) returned text { io.printed() == text }
   }
 
   claim if io.with_stdout failed _ { result == 3 }
@@ -132,7 +133,7 @@ fn main() -> u8 {
   }
 
   ground = Campground { sites, reservations, today, limits: options.limits() }
-  text = advice(ground)
+  text = advice(ground, options.steps)
   io.with_stdout(add => add(text)) catch e {
     return io.report(lost_output_code, "gapcloser: the output is incomplete: {e}")
   }

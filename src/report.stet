@@ -16,10 +16,27 @@ fn section(title: Str, take headings: List<Text>, take rows: List<List<Text>>) -
   text
 }
 
-fn gap_section(title: Str, ground: Campground, gaps: Set<Gap>) -> Text {
-  in_order = gaps.keys().sorted_by(gap => (gap.night, gap.site))
-  rows: List<List<Text>> = in_order.map(gap => [date_text(gap.night), ground.sites[gap.site].name])
-  section(title, ["Night", "Site"], rows)
+// It has a column for each gap's step, if it's given their numbers.
+fn gap_section(
+  title: Str,
+  ground: Campground,
+  gaps: Set<Gap>,
+  step_of: Map<Gap, Int>? = none,
+) -> Text {
+  var headings: List<Text> = ["Night", "Site"]
+  if step_of is not none { headings.push("Step") }
+
+  rows = gaps.keys().sorted_by(gap => (gap.night, gap.site)).map(gap => {
+    var row: List<Text> = [date_text(gap.night), ground.sites[gap.site].name]
+    if step_of is some(numbers) {
+      number = numbers.get(gap) else panic("a step closes or creates each of these gaps")
+      row.push("{number}")
+    }
+
+    row
+  })
+
+  section(title, headings, rows)
 }
 
 pub fn without_plan(ground: Campground, gaps: Set<Gap>) -> Text {
@@ -37,8 +54,10 @@ pub fn without_plan(ground: Campground, gaps: Set<Gap>) -> Text {
     + gap_section("Gaps that remain", ground, gaps)
 }
 
-fn move_section(ground: Campground, plan: Plan) -> Text {
-  in_order = plan.moved.sorted_by(at => plan.reservations[at].arrive)
+fn move_order(plan: Plan, at: Size) -> (Day, Size) { (plan.reservations[at].arrive, at) }
+
+fn move_section(title: Str, ground: Campground, plan: Plan, moved: [Size]) -> Text {
+  in_order = moved.sorted_by(at => move_order(plan, at))
   rows: List<List<Text>> = in_order.map(at => {
     party = plan.reservations[at]
     [
@@ -51,20 +70,38 @@ fn move_section(ground: Campground, plan: Plan) -> Text {
     ]
   })
 
-  section(
-    "Moves, to be made all together",
-    ["Reservation", "Arrive", "Depart", "From", "To", "Guest"],
-    rows,
-  )
+  section(title, ["Reservation", "Arrive", "Depart", "From", "To", "Guest"], rows)
 }
 
-pub fn with_plan(ground: Campground, plan: Plan) -> Text {
+fn changes_together(ground: Campground, plan: Plan) -> Text {
+  move_section("Moves, to be made all together", ground, plan, plan.moved)
+    + gap_section("Gaps closed", ground, plan.closed)
+    + gap_section("Gaps created", ground, plan.created)
+}
+
+fn changes_by_step(ground: Campground, plan: Plan) -> Text {
+  in_order = plan.steps.sorted_by(step => {
+    step.moved.map(at => move_order(plan, at)).min() else panic("a step has a move")
+  })
+
+  var text = "", step_of = Map<Gap, Int>()
+  for at, step in in_order {
+    saving = step.saving().with_noun("gap", "gaps")
+    text.add(move_section("Step {at + 1}, for {saving} fewer", ground, plan, step.moved))
+    for gap in step.closed.union(step.created) { step_of[gap] = at + 1 }
+  }
+
+  text
+    + gap_section("Gaps closed", ground, plan.closed, step_of)
+    + gap_section("Gaps created", ground, plan.created, step_of)
+}
+
+pub fn with_plan(ground: Campground, plan: Plan, shows_steps: Bool = false) -> Text {
   parties = plan.moved.size.with_noun("party", "parties")
   before = plan.remaining.size + plan.closed.size
   after = plan.remaining.size + plan.created.size
+  changes = if shows_steps { changes_by_step(ground, plan) } else { changes_together(ground, plan) }
   "Moving {parties} takes the one-night gaps from {before.with_commas()} to {after.with_commas()}.\n"
-    + move_section(ground, plan)
-    + gap_section("Gaps closed", ground, plan.closed)
-    + gap_section("Gaps created", ground, plan.created)
+    + changes
     + gap_section("Gaps that remain", ground, plan.remaining)
 }

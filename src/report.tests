@@ -48,3 +48,34 @@ test "moves are listed by arrival, and then in the order of the file of reservat
 
     """
 }
+
+test "steps are numbered by their first moves, and a step's moves are in the usual order" {
+  ground = ground_with([
+    stay(0, 20, 22),
+    stay(0, 7, 9),
+    stay(1, 4, 5),
+    stay(0, 4, 7),
+    stay(0, 1, 3),
+    stay(0, 23, 25),
+  ])
+  found = plan.offer(ground, [1, 1, 2, 1, 0, 0]) else panic("that closes both gaps")
+  expect with_plan(ground, found, shows_steps: true) == """
+    Moving 4 parties takes the one-night gaps from 2 to 0.
+
+    Step 1, for 1 gap fewer (3):
+      Reservation  Arrive      Depart      From  To   Guest
+      1/4          1970-01-05  1970-01-06  Ash   Oak
+      0/4          1970-01-05  1970-01-08  Pine  Ash
+      0/7          1970-01-08  1970-01-10  Pine  Ash
+
+    Step 2, for 1 gap fewer (1):
+      Reservation  Arrive      Depart      From  To   Guest
+      0/20         1970-01-21  1970-01-23  Pine  Ash
+
+    Gaps closed (2):
+      Night       Site  Step
+      1970-01-04  Pine  1
+      1970-01-23  Pine  2
+
+    """
+}
