@@ -1,0 +1,143 @@
+// Finds the very best series of choices when only so many moves are allowed.
+//
+// The choices form a network, in which each edge adds some gaps and some moves. Keeping the best
+// route from each node for every number of moves would multiply the work by the limit. So this
+// first finds how many gaps a move is worth at the limit. At those prices, the answer costs little
+// more than the cheapest route does, which rules out most nodes.
+
+// These are narrow because a long season has millions of them.
+pub data Tally { gaps: i32 = 0, moves: i32 = 0 }
+
+fn Tally.plus(self, other: Tally) -> Tally {
+  Tally { gaps: @gaps + other.gaps, moves: @moves + other.moves }
+}
+
+pub data Edge { choice: u8, to: u32, tally: Tally }
+
+// Nodes are numbered from 0 as they're added, and every edge leads to a later one. Routes go from
+// node 0 to the finish, whose number follows the last node's.
+pub type Network { edges: List<Edge>, first_edges: List<Size> }
+
+pub fn Network.new() -> Network { Network { edges: [], first_edges: [0] } }
+
+pub fn Network.node_count(self) -> Size { @first_edges.size - 1 }
+
+// Adds an edge from the node that's being added.
+pub fn Network.add(edit self, edge: Edge) { @edges.push(edge) }
+
+pub fn Network.end_node(edit self) { @first_edges.push(@edges.size) }
+
+fn Network.edges_from(self, node: Size) -> [Edge] {
+  @edges[@first_edges[node]..@first_edges[node + 1]]
+}
+
+data Prices { gap: Int, move: Int }
+
+fn Prices.cost(self, tally: Tally) -> Int { @gap * tally.gaps + @move * tally.moves }
+
+const gaps_first = Prices { gap: 1 << 31, move: 1 }
+const moves_first = Prices { gap: 1, move: 1 << 31 }
+
+// Returns the tally of the cheapest route to each node, and then to the finish.
+fn Network.cheapest_to_each(self, prices: Prices) -> List<Tally> {
+  unreached = Tally { gaps: i32.max_value(), moves: i32.max_value() }
+  var cheapest = List.filled(@node_count() + 1, unreached)
+  cheapest[0] = Tally {}
+  for node in 0..@node_count() {
+    for edge in @edges_from(node) {
+      tally = cheapest[node].plus(edge.tally)
+      if prices.cost(tally) < prices.cost(cheapest[edge.to]) { cheapest[edge.to] = tally }
+    }
+  }
+
+  cheapest
+}
+
+fn Network.cheapest(self, prices: Prices) -> Tally { @cheapest_to_each(prices)[@node_count()] }
+
+// Returns prices at which a route within the limit is the cheapest, and the fewest gaps that any
+// route within the limit could have. If the limit matters, a route beyond it is just as cheap.
+fn Network.prices_at(self, max_moves: Size) -> (Prices, Int) {
+  var beyond = @cheapest(gaps_first)
+  if beyond.moves <= max_moves { return (Prices { gap: 1, move: 0 }, beyond.gaps) }
+
+  var inside = @cheapest(moves_first)
+  loop {
+    prices = Prices { gap: beyond.moves - inside.moves, move: inside.gaps - beyond.gaps }
+    found = @cheapest(prices)
+    if prices.cost(found) == prices.cost(inside) {
+      return (prices, (prices.cost(found) - prices.move * max_moves).ceil_div(prices.gap))
+    }
+
+    if found.moves <= max_moves { inside = found } else { beyond = found }
+  }
+}
+
+// The tallies of the routes from a node to the finish that no other beats. Each has more moves than
+// the one before, and fewer gaps.
+type Front = List<Tally>
+
+fn merged(one: [Tally], other: [Tally]) -> Front {
+  var front = List<Tally>(), left = 0, right = 0
+  while left < one.size or right < other.size {
+    is_left_next = right == other.size
+      or (left < one.size and moves_first.cost(one[left]) < moves_first.cost(other[right]))
+    next = if is_left_next { one[left] } else { other[right] }
+    if is_left_next { left += 1 } else { right += 1 }
+    if not (front.last() is some(last) and last.gaps <= next.gaps) { front.push(next) }
+  }
+
+  front
+}
+
+// Returns each node's front, and then the finish's, with just the routes that `is_wanted` accepts.
+fn Network.fronts(self, is_wanted: fn(Size, Tally) -> Bool) -> List<Front> {
+  var fronts = List.filled(@node_count(), List<Tally>())
+  fronts.push([Tally {}])
+  for node in reverse 0..@node_count() {
+    for edge in @edges_from(node) {
+      if fronts[edge.to].is_empty() { continue }
+      var onward = fronts[edge.to].map(rest => rest.plus(edge.tally))
+      onward.retain(tally => is_wanted(node, tally))
+      fronts[node] = if fronts[node].is_empty() { onward } else { merged(fronts[node], onward) }
+    }
+  }
+
+  fronts
+}
+
+// Follows a route that has this tally, by the first edge from each node that will do.
+fn Network.choices_for(self, total: Tally, fronts: [Front]) -> List<u8> {
+  var choices = List<u8>(), node = 0, wanted = total
+  while node < @node_count() {
+    onward = @edges_from(node).filter_map(edge => {
+      (edge, try fronts[edge.to].first_where(rest => rest.plus(edge.tally) == wanted))
+    })
+
+    (taken, remaining) = onward[0]
+    choices.push(taken.choice)
+    (node, wanted) = (taken.to, remaining)
+  }
+
+  choices
+}
+
+// Returns the choices on the route that has the fewest gaps within the limit, and then the fewest
+// moves. Every node has to be reachable, and some route has to be within the limit.
+pub fn Network.best_choices(self, max_moves: Size) -> List<u8> {
+  (prices, fewest_gaps) = @prices_at(max_moves)
+  cheapest_to = @cheapest_to_each(prices)
+  var leeway = 0
+  loop {
+    most_gaps = fewest_gaps + leeway
+    ceiling = prices.gap * most_gaps + prices.move * max_moves
+    fronts = @fronts((node, rest) => {
+      rest.moves <= max_moves
+        and rest.gaps <= most_gaps
+        and prices.cost(cheapest_to[node].plus(rest)) <= ceiling
+    })
+
+    if fronts[0].last() is some(best) { return @choices_for(best, fronts) }
+    leeway = 2 * leeway + 1
+  }
+}
