@@ -3,6 +3,7 @@
 // It takes the stays in order of arrival. All that matters to the stays still to come is the day on
 // which each lane falls empty, so of the arrangements that agree on that, it keeps the cheapest.
 import ./campground { Day }
+import ./routes { Edge, Network, Tally }
 
 // The work grows with the factorial of this.
 pub const max_lanes = 5
@@ -37,6 +38,20 @@ pub fn leaves_gap(empty_from: Int, arrive: Day, today: Day) -> Bool {
   max(empty_from, today) == arrive - 1
 }
 
+fn Stay.fits(self, lane: Lane, empty_from: EmptyFrom) -> Bool {
+  @allowed[lane] and empty_from[lane] <= @arrive
+}
+
+fn Stay.empty_after(self, lane: Lane, before: EmptyFrom, next_arrival: Int) -> EmptyFrom {
+  var empty_from = copy before
+  empty_from[lane] = @depart
+  for edit day in empty_from {
+    if day < next_arrival - 1 { day = long_ago }
+  }
+
+  empty_from
+}
+
 // Returns a lane for each stay, at the lowest cost. A move costs 1, and a gap costs `gap_cost`.
 // It's none if the stays don't fit.
 pub fn cheapest(stays: [Stay], today: Day, gap_cost: Size) -> List<Lane>? {
@@ -49,17 +64,13 @@ pub fn cheapest(stays: [Stay], today: Day, gap_cost: Size) -> List<Lane>? {
     next_arrival = stays.get(at + 1)?.arrive else Int.max_value()
     for before, partial in partials {
       for lane in 0..max_lanes {
-        if not stay.allowed[lane] or before[lane] > stay.arrive { continue }
+        if not stay.fits(lane, before) { continue }
 
-        var cost = partial.cost, empty_from = copy before
+        var cost = partial.cost
         if stay.booked != lane { cost += 1 }
         if leaves_gap(before[lane], stay.arrive, today) { cost += gap_cost }
-        empty_from[lane] = stay.depart
-        for edit day in empty_from {
-          if day < next_arrival - 1 { day = long_ago }
-        }
 
-        edit best = extended.get_or_insert(empty_from, unreached)
+        edit best = extended.get_or_insert(stay.empty_after(lane, before, next_arrival), unreached)
         if best.cost <= cost { continue }
         best = Partial { cost, last_choice: choices.size }
         choices.push(Choice { lane, previous: partial.last_choice })
@@ -83,4 +94,36 @@ fn lanes_chosen(choices: [Choice], last: Size?) -> List<Lane> {
 
   lanes.reverse()
   lanes
+}
+
+// Returns a lane for each stay, with the fewest gaps that `max_moves` allows, and then the fewest
+// moves. The stays have to fit on the lanes that they booked.
+pub fn best_within(stays: [Stay], today: Day, max_moves: Size) -> List<Lane> {
+  require every at in 1..stays.size { stays[at - 1].arrive <= stays[at].arrive }
+
+  var network = Network(), nodes = Map<EmptyFrom, u32>(), next_nodes = Map<EmptyFrom, u32>()
+  nodes[[long_ago; max_lanes]] = 0
+  for at, stay in stays {
+    next_arrival = stays.get(at + 1)?.arrive else Int.max_value()
+    first_next = network.node_count() + nodes.size
+    for before, _ in nodes {
+      for lane in 0..max_lanes {
+        if not stay.fits(lane, before) { continue }
+
+        after = stay.empty_after(lane, before, next_arrival)
+        to = next_nodes.get_or_insert(after, u32(first_next + next_nodes.size))
+        var tally = Tally {}
+        if stay.booked != lane { tally.moves = 1 }
+        if leaves_gap(before[lane], stay.arrive, today) { tally.gaps = 1 }
+        network.add(Edge { choice: u8(lane), to, tally })
+      }
+
+      network.end_node()
+    }
+
+    swap(edit nodes, edit next_nodes)
+    next_nodes.clear()
+  }
+
+  network.best_choices(max_moves).map(choice => Lane(choice))
 }

@@ -53,3 +53,22 @@ test "no arrangement is cheaper" (drawn: [Sample; 5], today: SmallDay, gap_cost:
   expect not costs.is_empty()
   expect model_cost(stays, lanes.map(lane => Size(lane)), today, gap_cost) == costs.min()
 }
+
+test "no arrangement within a limit on moves is better" (seed: u64) {
+  var ground = samples.random_ground(seed, 3, 12)
+  ground.reservations = ground.reservations.sorted_by(party => party.arrive).first_items(8)
+  stays = ground.reservations.map(party => {
+    var each = on_two_lanes(Lane(party.site), party.arrive, party.depart)
+    each.allowed[2] = true
+    each
+  })
+
+  scores = model.all_placements(stays.size, 3)
+    .filter(lanes => not model.is_double_booked(model.placed(ground, lanes)))
+    .map(lanes => model.score(ground, lanes))
+  for max_moves in 0..=stays.size {
+    lanes = best_within(stays, ground.today, max_moves).map(lane => Size(lane))
+    expect not model.is_double_booked(model.placed(ground, lanes))
+    expect model.score(ground, lanes) == scores.filter(score => score.1 <= max_moves).min()
+  }
+}

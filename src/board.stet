@@ -162,6 +162,21 @@ pub fn Board.rearrange(
   new_cost < old_cost
 }
 
+// Gives a whole small campground its best arrangement within the limit.
+pub fn Board.rearrange_within(edit self, max_moves: Size) {
+  require @ground.sites.size <= max_lanes
+
+  sites: List<Size> = List.filled_by(@ground.sites.size, site => site)
+  parties = @parties_on.flat_map(each => each).sorted_by(party => @booking(party).arrive)
+  stays = parties.map(party => @as_stay(party, sites, all_dates))
+  var by_site = List.filled(sites.size, List<Size>())
+  for at, site in arrange.best_within(stays, @ground.today, max_moves) {
+    by_site[site].push(parties[at])
+  }
+
+  for site in sites { @replace_occupants(site, all_dates, by_site[site]) }
+}
+
 fn Board.replace_occupants(edit self, site: Size, window: Window, parties: [Size]) {
   for party in parties { @placement[party] = site }
 

@@ -24,7 +24,7 @@ pub data Reservation {
 } where arrive < depart
 
 // What the manager allows a plan to do. The dates are the first and last arrivals that may move.
-pub data Limits { move_from: Day? = none, move_until: Day? = none }
+pub data Limits { move_from: Day? = none, move_until: Day? = none, max_moves: Size? = none }
 
 pub data Campground {
   sites: List<Site>,

@@ -1,4 +1,5 @@
-// gapcloser SITES RESERVATIONS --today DATE [--move-from DATE] [--move-until DATE] [--steps]
+// gapcloser SITES RESERVATIONS --today DATE [OPTIONS]
+import big
 import cli
 import io
 import system
@@ -19,6 +20,7 @@ data Options {
   today: time.Date,        // today's date, such as 2027-06-10
   move_from: time.Date?,   // move only parties that arrive on or after this date
   move_until: time.Date?,  // move only parties that arrive on or before this date
+  max_moves: big.Nat?,     // move at most this many parties
   steps: Bool,             // show the plan in steps, each of which can be made or skipped by itself
 } where are_in_order(move_from, move_until), "--move-from is later than --move-until"
 
@@ -27,17 +29,28 @@ Options is cli.Cli {
   reservations as "RESERVATIONS",
   today as "--today DATE",
   move_from as "--move-from DATE",
-  move_until as "--move-until DATE"
+  move_until as "--move-until DATE",
+  max_moves as "--max-moves N"
 }
 
 fn are_in_order(from: time.Date?, until: time.Date?) -> Bool {
   not (from is some(first) and until is some(last) and first.day_number() > last.day_number())
 }
 
+// No list is longer than the largest size, so any larger limit means the same as that one.
+fn as_limit(number: big.Nat) -> Size {
+  if number.to_u64() is some(small) and Size.of(small) is some(limit) {
+    limit
+  } else {
+    Size.max_items()
+  }
+}
+
 fn Options.limits(self) -> Limits {
   Limits {
     move_from: @move_from.map(date => date.day_number()),
     move_until: @move_until.map(date => date.day_number()),
+    max_moves: @max_moves.map(number => as_limit(number)),
   }
 }
 

@@ -356,7 +356,12 @@ test "only parties that arrive within the dates move, and gaps on all dates are 
 }
 
 test "a report with no plan says if there were limits, unless there are no gaps" with scenarios {
-  limit = each("--move-from 2027-06-15", "--move-until 2027-06-13", "--move-until 2020-01-01")
+  limit = each(
+    "--move-from 2027-06-15",
+    "--move-until 2027-06-13",
+    "--move-until 2020-01-01",
+    "--max-moves 0",
+  )
   rows = ["R1,Ann,A1,2027-06-09,2027-06-13,0,,no", "R2,Bo,A1,2027-06-14,2027-06-16,0,,no"]
   with_bookings(rows, () => {
     expect run_command("{command} {limit}") == CommandResult {
@@ -376,7 +381,13 @@ test "a report with no plan says if there were limits, unless there are no gaps"
 }
 
 test "a limit that holds nobody back changes nothing" with scenarios {
-  limit = each("--move-from 2020-01-01", "--move-from 2027-06-14 --move-until 2027-06-14")
+  limit = each(
+    "--move-from 2020-01-01",
+    "--move-from 2027-06-14 --move-until 2027-06-14",
+    "--max-moves 1",
+    "--max-moves 9223372036854775807",
+    "--max-moves 100000000000000000000",
+  )
   rows = ["R1,Ann,A1,2027-06-09,2027-06-13,0,,no", "R2,Bo,A1,2027-06-14,2027-06-16,0,,no"]
   with_bookings(rows, () => {
     expect run_command("{command} {limit}") == run_command(command)
@@ -518,4 +529,58 @@ test "steps aren't a limit, so a report with no plan is the same with them" with
   with_bookings(rows, () => {
     expect run_command("{command} --steps") == run_command(command)
   })
+}
+
+test "the best single move is found, though it's no part of the unlimited plan" with scenarios {
+  rows = [
+    "R1,Ann Lee,A1,2027-06-15,2027-06-18,20,,no",
+    "R2,Bo Diaz,A1,2027-06-23,2027-06-25,20,,no",
+    "R3,Cy Park,A1,2027-06-26,2027-06-28,20,,no",
+    "R4,Di Shah,A2,2027-06-13,2027-06-15,20,,no",
+    "R5,Ed Novak,A2,2027-06-15,2027-06-17,20,,yes",
+    "R6,Flo Okoye,A2,2027-06-18,2027-06-22,20,,no",
+    "R7,Gus Hart,A2,2027-06-24,2027-06-26,20,,no",
+  ]
+  expected = """
+    Moving 1 party takes the one-night gaps from 2 to 1.
+
+    Moves, to be made all together (1):
+      Reservation  Arrive      Depart      From  To  Guest
+      R3           2027-06-26  2027-06-28  A1    A2  Cy Park
+
+    Gaps closed (1):
+      Night       Site
+      2027-06-25  A1
+
+    Gaps that remain (1):
+      Night       Site
+      2027-06-17  A2
+
+    """
+  expect_report(alike_sites, rows, expected, "--max-moves 1")
+}
+
+test "half of an exchange isn't offered" with scenarios {
+  rows = [
+    "R1,Ann Lee,A1,2027-06-08,2027-06-13,20,,no",
+    "R2,Bo Diaz,A1,2027-06-14,2027-06-17,20,,no",
+    "R3,Cy Park,A2,2027-06-09,2027-06-14,20,,no",
+    "R4,Di Shah,A2,2027-06-15,2027-06-18,20,,no",
+  ]
+  expected = """
+    No plan was found within the limits, so the bookings stay as they are.
+
+    Gaps that remain (2):
+      Night       Site
+      2027-06-13  A1
+      2027-06-14  A2
+
+    """
+  expect_report(alike_sites, rows, expected, "--max-moves 1")
+}
+
+test "a bad number of moves is refused by its option's name" with scenarios {
+  number = each("-1", "1.5", "1e3", "ten", "")
+  expect_refusal("--max-moves {number}", ["--max-moves"])
+  expect_refusal("--max-moves={number}", ["--max-moves"])
 }

@@ -84,6 +84,10 @@ pub fn is_allowed(ground: Campground, placement: [Size]) -> Bool {
     if party.hookups.any(hookup => not site.hookups.has(hookup)) { return false }
   }
 
+  if ground.limits.max_moves is some(limit) and move_count(ground, placement) > limit {
+    return false
+  }
+
   not is_double_booked(placed(ground, placement))
 }
 

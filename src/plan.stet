@@ -14,7 +14,12 @@ pub type Plan {
 }
 
 // The failure for a proposal that breaks a rule, which only a bug in the search could cause.
-pub type BrokenRule = unsuitable_site | fixed_party_moved | double_booking | useless_step
+pub type BrokenRule =
+  | unsuitable_site
+  | fixed_party_moved
+  | double_booking
+  | too_many_moves
+  | useless_step
 
 // The reservations, with each on the site at the same position in `placement`.
 spec fn placed(reservations: [Reservation], placement: [Size]) -> [Reservation] {
@@ -38,6 +43,8 @@ pub fn offer(ground: Campground, placement: [Size]) -> Plan? {
 
   spec before = ground.reservations
   spec after = placed(before, placement)
+  spec movers = range_list(0, before.size).filter(at => placement[at] != before[at].site)
+  spec is_within_limit = not (ground.limits.max_moves is some(limit) and movers.size > limit)
 
   claim never panics
   claim terminates
@@ -45,6 +52,7 @@ pub fn offer(ground: Campground, placement: [Size]) -> Plan? {
   // A proposal is refused only if it breaks a rule.
   claim (succeeds or fails BrokenRule.useless_step)
     == (is_never_double_booked(after)
+      and is_within_limit
       and every at, party in before { may_have(ground, party, placement[at]) })
 
   // Otherwise it's offered if, and only if, it leaves fewer gaps.
@@ -104,8 +112,11 @@ pub fn offer(ground: Campground, placement: [Size]) -> Plan? {
   }
 
   // Nobody is in that list twice, so its size is the number of parties that move.
-  claim if succeeds and result is some(plan) {
-    plan.moved == range_list(0, before.size).filter(at => placement[at] != before[at].site)
+  claim if succeeds and result is some(plan) { plan.moved == movers }
+
+  // That's no more than the manager allows.
+  claim if succeeds and result is some(plan) and ground.limits.max_moves is some(limit) {
+    plan.moved.size <= limit
   }
 
   // Each gap, before or after, is listed under the right heading, and nothing else is.
@@ -139,6 +150,10 @@ pub fn offer(ground: Campground, placement: [Size]) -> Plan? {
     if not movable[at] { fail BrokenRule.fixed_party_moved }
     reservations[at].site = placement[at]
     moved.push(at)
+  }
+
+  if ground.limits.max_moves is some(limit) and moved.size > limit {
+    fail BrokenRule.too_many_moves
   }
 
   prove reservations == after

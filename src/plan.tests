@@ -62,6 +62,7 @@ test "every proposal for a small campground is judged as a night-by-night count 
   var ground = random_ground(seed, 2, 9)
   ground.reservations.truncate(5)
   if each(false, true) { ground = with_guests(ground, seed) }
+  if each(false, true) { ground = samples.with_limits(ground, seed) }
   gaps_before = model.gaps(ground.reservations, ground.today).size
   for placement in model.all_placements(ground.reservations.size, ground.sites.size) {
     if not model.is_allowed(ground, placement) {

@@ -1,6 +1,6 @@
 // Short ways for tests to make sites and reservations.
 import random
-import ./campground { Campground, Day, Reservation, Site }
+import ./campground { Campground, Day, Limits, Reservation, Site }
 import ./model
 
 pub fn plain_site(name: Str) -> Site { Site { name, max_length: 30, hookups: [] } }
@@ -98,4 +98,13 @@ pub fn ground_with_long_stays(seed: u64, site_count: Size) -> Campground {
   })
 
   Campground { sites, reservations, today: 1 }
+}
+
+// Gives the campground any combination of limits that could matter in its first week or so.
+pub fn with_limits(take ground: Campground, seed: u64) -> Campground {
+  var rng = random.new(seed), limits = Limits {}
+  if rng.chance(0.4) { limits.move_from = rng.between(0, 4) }
+  if rng.chance(0.4) { limits.move_until = rng.between(4, 7) }
+  if rng.chance(0.7) { limits.max_moves = rng.below(3) }
+  Campground { ..ground, limits }
 }

@@ -4,9 +4,12 @@
 // which are the parties that are beside a gap or have been moved. For each it picks a few sites and
 // the surrounding dates, and gives those their best arrangement. It ends with a sweep, after which
 // no move of one party, and no exchange of two, would improve the plan, and every step saves a gap.
+//
+// A limit on moves comes into play only if that plan goes over it.
 import random
 import ./arrange { max_lanes }
 import ./board { Board, Window, all_dates }
+import ./budget
 import ./campground { Campground }
 
 // These trade time for better plans, and were tuned on seasons of 12 to 500 sites.
@@ -27,6 +30,7 @@ pub fn best_placement(
   gap_cost = ground.reservations.size + 1  // No number of moves costs as much as this.
   if ground.sites.size <= max_lanes {
     board.rearrange(List.filled_by(ground.sites.size, site => site), all_dates, gap_cost)
+    if exceeded_limit(board) is some(max_moves) { board.rearrange_within(max_moves) }
     return board.placement
   }
 
@@ -38,7 +42,14 @@ pub fn best_placement(
   }
 
   while sweep(edit board, gap_cost) or board.drop_useless_steps() {}
+  if exceeded_limit(board) is some(max_moves) { budget.keep_best_steps(edit board, max_moves) }
   board.placement
+}
+
+// Returns the limit on moves, if the board has more than that.
+fn exceeded_limit(board: Board) -> Size? {
+  max_moves = try board.ground.limits.max_moves
+  if board.moved_parties().size > max_moves { max_moves } else { none }
 }
 
 // Tries the simple changes that sampling may have missed: closing each gap with the help of any one

@@ -11,6 +11,7 @@ test "a small campground gets the fewest gaps, and then the fewest moves" (
   var ground = random_ground(seed, site_count, 8)
   ground.reservations.truncate(7)
   if each(false, true) { ground = with_guests(ground, seed) }
+  if each(false, true) { ground = samples.with_limits(ground, seed) }
   placement = best_placement(ground)
   expect model.is_allowed(ground, placement)
   expect model.score(ground, placement) == model.best_score(ground)
@@ -184,4 +185,31 @@ test "a large campground's plan keeps to the dates" (seed: u64, first: SmallDay,
 test "a step that saves nothing is dropped, where the sweep alone would keep it" {
   ground = random_ground(10_441, 6, 60)  // About one campground in 10,000 of this size has one.
   expect not model.has_useless_step(ground, best_placement(ground, tries_per_pass: 0))
+}
+
+fn limited(take ground: Campground, max_moves: Size) -> Campground {
+  ground.limits.max_moves = max_moves
+  ground
+}
+
+test "a limit that the plan keeps anyway doesn't change it" (seed: u64, spare: SmallCount) {
+  ground = random_ground(seed, each(5, 7), 20)
+  placement = best_placement(ground, tries_per_pass: 1)
+  max_moves = model.move_count(ground, placement) + spare
+  expect best_placement(limited(ground, max_moves), tries_per_pass: 1) == placement
+}
+
+test "no choice of the whole plan's steps does better within a limit" (seed: u64) {
+  ground = random_ground(seed, each(5, 7), 20)
+  whole = best_placement(ground, tries_per_pass: 0)
+  steps = model.steps(ground, whole)
+  savings = steps.map(step => model.gaps_saved(ground, model.only_moving(ground, whole, step)))
+  for max_moves in 0..model.move_count(ground, whole) {
+    placement = best_placement(limited(ground, max_moves), tries_per_pass: 0)
+    expect model.is_allowed(limited(ground, max_moves), placement)
+    saving = model.gaps_saved(ground, placement)
+    for choice in model.all_choices(steps.size) {
+      expect choice.sum(at => steps[at].size) > max_moves or choice.sum(at => savings[at]) <= saving
+    }
+  }
 }
