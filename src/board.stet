@@ -93,6 +93,19 @@ pub fn Board.parties_beside_gaps(self) -> List<Size> {
   found
 }
 
+// Returns the parties that stay for just one night, on which some site has a gap.
+pub fn Board.gap_fillers(self) -> List<Size> {
+  var nights = Set<Window>()
+  for parties in @parties_on {
+    for at, party in parties {
+      arrive = @booking(party).arrive
+      if @has_gap_before(parties, at) { nights.add(Window { from: arrive - 1, to: arrive }) }
+    }
+  }
+
+  @parties_on.flat_map(parties => parties.filter(party => nights.has(@dates(party))))
+}
+
 pub fn Board.moved_parties(self) -> List<Size> {
   var found = List<Size>()
   for party in 0..@placement.size {
@@ -190,7 +203,7 @@ fn Board.replace_occupants(edit self, site: Size, window: Window, parties: [Size
 
 // Returns how many more gaps the site has with the party on it than without, once `leaving` has
 // left. It's none if someone else is in the way.
-fn Board.gaps_added(self, party: Size, site: Size, leaving: Size? = none) -> Int? {
+pub fn Board.gaps_added(self, party: Size, site: Size, leaving: Size? = none) -> Int? {
   booking = @booking(party)
   var empty_from = long_ago, next_arrival: Day? = none
   for other in @occupants(site, @dates(party).widened(2)) {

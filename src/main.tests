@@ -584,3 +584,49 @@ test "a bad number of moves is refused by its option's name" with scenarios {
   expect_refusal("--max-moves {number}", ["--max-moves"])
   expect_refusal("--max-moves={number}", ["--max-moves"])
 }
+
+test "the options work together, among six sites" with scenarios {
+  rows = [
+    "R1,Ann Lee,A1,2027-06-08,2027-06-13,20,,no",
+    "R2,Bo Diaz,A1,2027-06-14,2027-06-17,20,,no",
+    "R3,Cy Park,A2,2027-06-13,2027-06-18,20,,no",
+    "R4,Di Shah,A1,2027-06-22,2027-06-24,20,,yes",
+    "R5,Ed Novak,A1,2027-06-25,2027-06-27,20,,no",
+    "R6,Flo Okoye,A1,2027-06-30,2027-07-02,20,,yes",
+    "R7,Gus Hart,A1,2027-07-03,2027-07-05,20,,no",
+    "R8,Hal Ito,A1,2027-07-06,2027-07-08,20,,yes",
+    "R9,Ida Roy,A1,2027-07-18,2027-07-20,20,,yes",
+    "R10,Jo Kim,A1,2027-07-21,2027-07-23,20,,no",
+    "R11,Kit Moss,A1,2027-07-24,2027-07-26,20,,yes",
+  ]
+  expected = """
+    Moving 2 parties takes the one-night gaps from 6 to 3.
+
+    Step 1, for 1 gap fewer (1):
+      Reservation  Arrive      Depart      From  To  Guest
+      R5           2027-06-25  2027-06-27  A1    A2  Ed Novak
+
+    Step 2, for 2 gaps fewer (1):
+      Reservation  Arrive      Depart      From  To  Guest
+      R7           2027-07-03  2027-07-05  A1    A2  Gus Hart
+
+    Gaps closed (3):
+      Night       Site  Step
+      2027-06-24  A1    1
+      2027-07-02  A1    2
+      2027-07-05  A1    2
+
+    Gaps that remain (3):
+      Night       Site
+      2027-06-13  A1
+      2027-07-20  A1
+      2027-07-23  A1
+
+    """
+  expect_report(
+    alike_sites + "T1,0,\nT2,0,\nT3,0,\nT4,0,\n",
+    rows,
+    expected,
+    "--max-moves 2 --move-until 2027-07-10 --steps",
+  )
+}

@@ -144,3 +144,24 @@ pub fn all_choices(count: Size) -> List<List<Size>> {
   for number in 0..count { all += all.map(choice => choice + [number]) }
   all
 }
+
+// Tries every move of one party, and every exchange of two parties' sites.
+pub fn expect_no_better_step(ground: Campground, placement: [Size]) {
+  expect is_allowed(ground, placement)
+  expect not has_useless_step(ground, placement)
+
+  current = score(ground, placement)
+  for party in 0..placement.size {
+    for site in 0..ground.sites.size {
+      var other = copy placement
+      other[party] = site
+      expect not is_allowed(ground, other) or score(ground, other) >= current
+    }
+
+    for partner in 0..party {
+      var other = copy placement
+      other.swap(party, partner)
+      expect not is_allowed(ground, other) or score(ground, other) >= current
+    }
+  }
+}

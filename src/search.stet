@@ -42,7 +42,7 @@ pub fn best_placement(
   }
 
   while sweep(edit board, gap_cost) or board.drop_useless_steps() {}
-  if exceeded_limit(board) is some(max_moves) { budget.keep_best_steps(edit board, max_moves) }
+  if exceeded_limit(board) is some(max_moves) { budget.cut_down(edit board, max_moves) }
   board.placement
 }
 

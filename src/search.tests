@@ -1,5 +1,5 @@
 import ./campground { Limits, Reservation, Site }
-import ./model
+import ./model { expect_no_better_step }
 import ./samples { SmallDay, guaranteed, plain_site, random_ground, stay, with_guests }
 
 type SmallCount = Int where 0 <= it <= 3
@@ -61,27 +61,6 @@ test "a large campground's plan keeps the rules and closes most gaps" {
   expect model.is_allowed(ground, placement)
   expect 2 * model.score(ground, placement).0 < model.gaps(ground.reservations, ground.today).size
   expect best_placement(ground, tries_per_pass: 50) == placement
-}
-
-// Tries every move of one party, and every exchange of two parties' sites.
-fn expect_no_better_step(ground: Campground, placement: [Size]) {
-  expect model.is_allowed(ground, placement)
-  expect not model.has_useless_step(ground, placement)
-
-  score = model.score(ground, placement)
-  for party in 0..placement.size {
-    for site in 0..ground.sites.size {
-      var other = copy placement
-      other[party] = site
-      expect not model.is_allowed(ground, other) or model.score(ground, other) >= score
-    }
-
-    for partner in 0..party {
-      var other = copy placement
-      other.swap(party, partner)
-      expect not model.is_allowed(ground, other) or model.score(ground, other) >= score
-    }
-  }
 }
 
 test "even with no sampling, no move or exchange would improve the plan" {
@@ -212,4 +191,13 @@ test "no choice of the whole plan's steps does better within a limit" (seed: u64
       expect choice.sum(at => steps[at].size) > max_moves or choice.sum(at => savings[at]) <= saving
     }
   }
+}
+
+test "no move or exchange would improve a plan within its limit" (
+  seed: u64,
+  max_moves: SmallCount,
+) {
+  ground =
+    limited(each(random_ground(seed, 6, 20), samples.ground_with_long_stays(seed, 9)), max_moves)
+  expect_no_better_step(ground, best_placement(ground, tries_per_pass: 0))
 }
