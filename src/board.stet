@@ -80,11 +80,22 @@ fn Board.has_gap_before(self, parties: [Size], at: Size) -> Bool {
   leaves_gap(empty_from, @booking(parties[at]).arrive, @ground.today)
 }
 
+// A gap closes only if a party beside it leaves, or one comes that arrives on its night. Returns
+// true if the manager's dates allow one of those.
+fn Board.is_gap_in_reach(self, parties: [Size], at: Size) -> Bool {
+  limits = @ground.limits
+  arrive = @booking(parties[at]).arrive
+  limits.covers(arrive)
+    or limits.covers(arrive - 1)
+    or (at > 0 and limits.covers(@booking(parties[at - 1]).arrive))
+}
+
+// Leaves out the gaps that are out of reach, where a search would only waste its time.
 pub fn Board.parties_beside_gaps(self) -> List<Size> {
   var found = List<Size>()
   for parties in @parties_on {
     for at, party in parties {
-      if not @has_gap_before(parties, at) { continue }
+      if not @has_gap_before(parties, at) or not @is_gap_in_reach(parties, at) { continue }
       if at > 0 { found.push(parties[at - 1]) }
       found.push(party)
     }

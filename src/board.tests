@@ -40,6 +40,14 @@ test "both parties beside a gap are found, if it's tonight or later" {
   expect Board(ground).parties_beside_gaps() == expected
 }
 
+test "a gap is left alone if nobody who arrives within the dates could close it" {
+  var ground = ground_with([stay(0, 2, 5), stay(0, 6, 8)])
+  day = each(1..9)
+  (ground.limits.move_from, ground.limits.move_until) = (day, day)
+  expected: List<Size> = if day is 2 | 5 | 6 { [0, 1] } else { [] }
+  expect Board(ground).parties_beside_gaps() == expected
+}
+
 data Step { sites: List<samples.SmallSite>, from: SmallDay, nights: SmallDay }
 
 test "no step double-books a site or adds to the cost" (

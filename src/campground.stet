@@ -38,7 +38,7 @@ spec fn is_within_dates(limits: Limits, arrive: Day) -> Bool {
     and not (limits.move_until is some(last) and arrive > last)
 }
 
-fn Limits.covers(self, arrive: Day) -> Bool {
+pub fn Limits.covers(self, arrive: Day) -> Bool {
   (@move_from else arrive) <= arrive <= (@move_until else arrive)
 }
 
