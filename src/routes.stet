@@ -35,25 +35,50 @@ data Prices { gap: Int, move: Int }
 
 fn Prices.cost(self, tally: Tally) -> Int { @gap * tally.gaps + @move * tally.moves }
 
+// Any real route costs less than this, and there's room to add to it.
+const unreachable = 1 << 62
+
 const gaps_first = Prices { gap: 1 << 31, move: 1 }
 const moves_first = Prices { gap: 1, move: 1 << 31 }
 
-// Returns the tally of the cheapest route to each node, and then to the finish.
-fn Network.cheapest_to_each(self, prices: Prices) -> List<Tally> {
-  unreached = Tally { gaps: i32.max_value(), moves: i32.max_value() }
-  var cheapest = List.filled(@node_count() + 1, unreached)
-  cheapest[0] = Tally {}
+// Returns the cost of the cheapest route from each node, and then from the finish.
+fn Network.costs_onward(self, prices: Prices) -> List<Int> {
+  var costs = List.filled(@node_count() + 1, 0)
+  for node in reverse 0..@node_count() {
+    var least = unreachable
+    for edge in @edges_from(node) { least = min(least, prices.cost(edge.tally) + costs[edge.to]) }
+    costs[node] = least
+  }
+
+  costs
+}
+
+// Returns the cost of the cheapest route to each node, and then to the finish.
+fn Network.costs_to_reach(self, prices: Prices) -> List<Int> {
+  var costs = List.filled(@node_count() + 1, unreachable)
+  costs[0] = 0
   for node in 0..@node_count() {
+    so_far = costs[node]
     for edge in @edges_from(node) {
-      tally = cheapest[node].plus(edge.tally)
-      if prices.cost(tally) < prices.cost(cheapest[edge.to]) { cheapest[edge.to] = tally }
+      costs[edge.to] = min(costs[edge.to], so_far + prices.cost(edge.tally))
     }
   }
 
-  cheapest
+  costs
 }
 
-fn Network.cheapest(self, prices: Prices) -> Tally { @cheapest_to_each(prices)[@node_count()] }
+// Returns the tally of the cheapest route.
+fn Network.cheapest(self, prices: Prices) -> Tally {
+  costs = @costs_onward(prices)
+  var node = 0, total = Tally {}
+  while node < @node_count() {
+    next = @edges_from(node).min_by(edge => prices.cost(edge.tally) + costs[edge.to])
+      else panic("a route reaches the finish")
+    (node, total) = (next.to, total.plus(next.tally))
+  }
+
+  total
+}
 
 // Returns prices at which a route within the limit is the cheapest, and the fewest gaps that any
 // route within the limit could have. If the limit matters, a route beyond it is just as cheap.
@@ -123,10 +148,10 @@ fn Network.choices_for(self, total: Tally, fronts: [Front]) -> List<u8> {
 }
 
 // Returns the choices on the route that has the fewest gaps within the limit, and then the fewest
-// moves. Every node has to be reachable, and some route has to be within the limit.
+// moves. Some route has to be within the limit.
 pub fn Network.best_choices(self, max_moves: Size) -> List<u8> {
   (prices, fewest_gaps) = @prices_at(max_moves)
-  cheapest_to = @cheapest_to_each(prices)
+  to_reach = @costs_to_reach(prices)
   var leeway = 0
   loop {
     most_gaps = fewest_gaps + leeway
@@ -134,7 +159,7 @@ pub fn Network.best_choices(self, max_moves: Size) -> List<u8> {
     fronts = @fronts((node, rest) => {
       rest.moves <= max_moves
         and rest.gaps <= most_gaps
-        and prices.cost(cheapest_to[node].plus(rest)) <= ceiling
+        and to_reach[node] + prices.cost(rest) <= ceiling
     })
 
     if fronts[0].last() is some(best) { return @choices_for(best, fronts) }
