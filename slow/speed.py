@@ -11,7 +11,7 @@ from pathlib import Path
 
 sys.dont_write_bytecode = True
 sys.path.insert(0, str(Path(__file__).resolve().parent.parent / "test"))
-from season import ALIKE_SITES, HOOKUPS, MIXED_SITES, check_season
+from season import ALIKE_SITES, HOOKUPS, MIXED_SITES, NIGHT, TODAY, check_season
 
 MAX_SECONDS = 80
 
@@ -23,16 +23,29 @@ KINDS = {
     "alike": ALIKE_SITES,
 }
 
+# Each of these may take twice as long as a run with no options.
+OPTIONS = {
+    "twenty moves": dict(max_moves=20),
+    "thousands of moves, in steps": dict(max_moves=3000, steps=True),
+    "a month's moves": dict(move_until=TODAY + 30 * NIGHT),
+    "moves after a month": dict(move_from=TODAY + 30 * NIGHT),
+}
 
-def cpu_seconds(kind):
+
+def cpu_seconds(kind, **options):
     start = os.times().children_user
-    check_season(500, 365, kind)
+    check_season(500, 365, kind, **options)
     return os.times().children_user - start
 
 
 with tempfile.TemporaryDirectory() as folder:
     os.chdir(folder)
     seconds = {name: round(cpu_seconds(kind)) for name, kind in KINDS.items()}
+    with_options = {name: round(cpu_seconds(MIXED_SITES, **options))
+                    for name, options in OPTIONS.items()}
 
 print("seconds for sites that are", seconds)
 assert max(seconds.values()) < MAX_SECONDS, f"that's over the limit of {MAX_SECONDS} s"
+
+print("seconds for mixed sites with", with_options)
+assert max(with_options.values()) <= 2 * seconds["mixed"], "that's over twice as long"

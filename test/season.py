@@ -7,6 +7,7 @@ import os
 import random
 import re
 import subprocess
+from collections import defaultdict
 from datetime import date, timedelta
 
 TODAY = date(2027, 6, 10)
@@ -68,34 +69,71 @@ def in_order(gaps, sites):
     return sorted(gaps, key=lambda gap: (gap[0], names.index(gap[1])))
 
 
+def tables_under(title, output):
+    found = re.findall(rf"^{title}.*\n.*\n((?:  .*\n)*)", output, re.MULTILINE)
+    return [[tuple(line.split()) for line in table.splitlines()] for table in found]
+
+
 def rows_under(title, output):
-    found = re.search(rf"^{title}.*\n.*\n((?:  .*\n)*)", output, re.MULTILINE)
-    return [tuple(line.split()) for line in found[1].splitlines()] if found else []
+    return [row for table in tables_under(title, output) for row in table]
 
 
-def check_season(site_count, day_count, kind=MIXED_SITES):
+def check_steps(parties, output):
+    """Makes the steps in a random order, and checks each against its title and its gaps."""
+    titles = re.findall(r"^Step (\d+), for (\d+) gaps? fewer", output, re.MULTILINE)
+    assert [int(number) for number, _ in titles] == list(range(1, len(titles) + 1))
+    closed, created = rows_under("Gaps closed", output), rows_under("Gaps created", output)
+    by_site = defaultdict(dict)
+    for name, party in parties.items():
+        by_site[party["site"]][name] = party
+
+    steps = list(zip(titles, tables_under("Step", output)))
+    random.Random(1).shuffle(steps)
+    for (number, saving), moves in steps:
+        touched = {site for move in moves for site in move[3:]}
+        before = set().union(*(gaps(by_site[site]) for site in touched))
+        for name, _, _, source, target in moves:
+            by_site[target][name] = dict(by_site[source].pop(name), site=target)
+        after = set().union(*(gaps(by_site[site]) for site in touched))
+        assert len(before) - len(after) == int(saving) > 0
+        assert before - after == {row[:2] for row in closed if row[2] == number}
+        assert after - before == {row[:2] for row in created if row[2] == number}
+
+
+def check_season(site_count, day_count, kind=MIXED_SITES, steps=False, **limits):
     sites, parties = make_season(site_count, day_count, **kind)
     save("sites.csv", sites)
     save("reservations.csv", parties)
     command = [os.environ["PROGRAM"], "sites.csv", "reservations.csv", "--today", str(TODAY)]
+    command += [f"--{name.replace('_', '-')}={value}" for name, value in limits.items()]
+    command += ["--steps"] if steps else []
     output = subprocess.run(command, check=True, stdout=subprocess.PIPE, text=True).stdout
 
+    if steps:
+        check_steps(parties, output)
+
     before = gaps(parties)
-    moves = rows_under("Moves", output)
+    tables = tables_under("Step" if steps else "Moves", output)
+    moves = [move for table in tables for move in table]
+    assert len(moves) <= limits.get("max_moves", len(parties))
     for name, arrive, depart, source, target in moves:
         party = parties[name]
         assert (arrive, depart, source) == (str(party["arrive"]), str(party["depart"]), party["site"])
         assert party["guaranteed"] == "no" and party["arrive"] > TODAY, f"{name} may not move"
+        assert limits.get("move_from", date.min) <= party["arrive"] <= limits.get("move_until", date.max)
         assert target != source and suits(sites[target], party), f"{name} can't go to {target}"
         party["site"] = target
 
-    moved = {move[0] for move in moves}
+    assert len({move[0] for move in moves}) == len(moves)
     by_arrival = sorted(parties, key=lambda name: parties[name]["arrive"])
-    assert [move[0] for move in moves] == [name for name in by_arrival if name in moved]
+    position = {name: at for at, name in enumerate(by_arrival)}
+    positions = [[position[move[0]] for move in table] for table in tables]
+    assert positions == sorted(sorted(table) for table in positions)
 
     after = gaps(parties)
-    assert rows_under("Gaps closed", output) == in_order(before - after, sites)
-    assert rows_under("Gaps created", output) == in_order(after - before, sites)
+    for title, changed in [("Gaps closed", before - after), ("Gaps created", after - before)]:
+        shown = [row[:-1] if steps else row for row in rows_under(title, output)]
+        assert shown == in_order(changed, sites)
     assert rows_under("Gaps that remain", output) == in_order(before & after, sites)
 
     summary = output.splitlines()[0]
@@ -109,6 +147,14 @@ if __name__ == "__main__":
     check_season(5, 365)
     check_season(15, 120)
     check_season(15, 120, ALIKE_SITES)
+    check_season(5, 365, ALIKE_SITES, steps=True, max_moves=30)
+    check_season(40, 150, steps=True)
+    check_season(40, 150, steps=True, max_moves=20,
+                 move_from=TODAY + 7 * NIGHT, move_until=TODAY + 30 * NIGHT)
+
+    # The best twenty moves of a season close at least two gaps each.
+    gaps_before, gaps_after, _ = check_season(40, 150, max_moves=20)
+    assert gaps_before - gaps_after >= 40
 
     # With this many sites, a working search closes nearly every gap, at about a move each.
     gaps_before, gaps_after, move_count = check_season(200, 365)
