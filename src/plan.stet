@@ -139,6 +139,13 @@ pub fn offer(ground: Campground, placement: [Size]) -> Plan? {
       and plan.remaining.size + plan.created.size == gap_count(after, ground.today)
   }
 
+  // Each move is in exactly one step, once, and each step saves a gap.
+  claim if succeeds and result is some(plan) {
+    (every at in 0..before.size {
+      plan.steps.count(step => step.moved.has(at)) == Int(plan.moved.has(at))
+    }) and every step in plan.steps { step.moved.all_distinct(at => at) and step.saving() >= 1 }
+  }
+
   movable = ground.movable()
   var reservations = ground.reservations, moved = List<Size>()
   for at, party in ground.reservations {
