@@ -2,6 +2,7 @@
 // each reservation, and every rule is checked here.
 import ./calendar { Gap, gap_count, is_gap, is_never_double_booked }
 import ./campground { Campground, Reservation, is_extended_by, is_suitable, may_move }
+import ./partial { movers_in, only_moving, saving_in }
 import ./steps { Step }
 
 pub type Plan {
@@ -35,6 +36,14 @@ spec fn may_have(ground: Campground, party: Reservation, site: Size) -> Bool {
     and (site == party.site or may_move(ground, party))
 }
 
+spec fn saves_nothing(ground: Campground, placement: [Size], parties: [Size]) -> Bool {
+  before = ground.reservations
+  now = only_moving(before, placed(before, placement), parties)
+  not parties.is_empty()
+    and steps.is_self_contained(before, placement, parties)
+    and gap_count(now, ground.today) >= gap_count(before, ground.today)
+}
+
 // Returns the plan that puts each reservation on the site at the same position in `placement`, or
 // none if that wouldn't leave fewer gaps.
 pub fn offer(ground: Campground, placement: [Size]) -> Plan? {
@@ -54,6 +63,11 @@ pub fn offer(ground: Campground, placement: [Size]) -> Plan? {
     == (is_never_double_booked(after)
       and is_within_limit
       and every at, party in before { may_have(ground, party, placement[at]) })
+
+  // If that's for a step, then some moves that are linked to no others really do save nothing.
+  claim if fails BrokenRule.useless_step {
+    any parties: List<Size> { saves_nothing(ground, placement, parties) }
+  }
 
   // Otherwise it's offered if, and only if, it leaves fewer gaps.
   claim if succeeds {
@@ -146,6 +160,18 @@ pub fn offer(ground: Campground, placement: [Size]) -> Plan? {
     }) and every step in plan.steps { step.moved.all_distinct(at => at) and step.saving() >= 1 }
   }
 
+  // Any choice of steps, with the rest skipped, books no site twice and saves just what they say.
+  claim if succeeds and result is some(plan) {
+    every chosen: List<Size> {
+      if partial.is_choice(plan.steps, chosen) {
+        now = only_moving(before, plan.reservations, movers_in(plan.steps, chosen))
+        is_never_double_booked(now)
+          and gap_count(before, ground.today) - gap_count(now, ground.today)
+            == saving_in(plan.steps, chosen)
+      }
+    }
+  }
+
   movable = ground.movable()
   var reservations = ground.reservations, moved = List<Size>()
   for at, party in ground.reservations {
@@ -173,7 +199,23 @@ pub fn offer(ground: Campground, placement: [Size]) -> Plan? {
   if created.size >= closed.size { return none }
 
   split = steps.split(ground.reservations, placement, closed, created)
-  if split.any(step => step.saving() < 1) { fail BrokenRule.useless_step }
+  spec whole = partial.Whole {
+    before,
+    placement,
+    after: reservations,
+    today: ground.today,
+    closed,
+    created,
+  }
+
+  prove partial.is_sound(whole)
+  for step in split {
+    if step.saving() >= 1 { continue }
+    prove saves_nothing(ground, placement, step.moved) by { partial.one_step_alone(whole, step) }
+    fail BrokenRule.useless_step
+  }
+
+  proof partial.steps_stand_alone(whole, split)
   Plan {
     reservations,
     moved,

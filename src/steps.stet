@@ -9,7 +9,7 @@ pub data Step { moved: List<Size>, closed: Set<Gap>, created: Set<Gap> }
 
 pub fn Step.saving(self) -> Int { @closed.size - @created.size }
 
-pub spec fn is_move(before: [Reservation], placement: [Size], at: Int) -> Bool {
+spec fn is_move(before: [Reservation], placement: [Size], at: Int) -> Bool {
   0 <= at < before.size and at < placement.size and placement[at] != before[at].site
 }
 
@@ -17,7 +17,7 @@ spec fn leaves_or_takes(before: [Reservation], placement: [Size], at: Int, site:
   is_move(before, placement, at) and (site == before[at].site or site == placement[at])
 }
 
-pub spec fn are_linked(before: [Reservation], placement: [Size], one: Int, other: Int) -> Bool {
+spec fn are_linked(before: [Reservation], placement: [Size], one: Int, other: Int) -> Bool {
   is_move(before, placement, one)
     and (leaves_or_takes(before, placement, other, before[one].site)
       or leaves_or_takes(before, placement, other, placement[one]))
@@ -175,7 +175,9 @@ fn add_ungrouped(edit group: List<Size>, parties: [Size], edit is_grouped: List<
 pub fn linked_groups(before: [Reservation], placement: [Size]) -> List<List<Size>> {
   require placement.size == before.size
   claim every group in result {
-    is_self_contained(before, placement, group) and group.all_distinct(at => at)
+    not group.is_empty()
+      and is_self_contained(before, placement, group)
+      and group.all_distinct(at => at)
   }
 
   // Each move is in exactly one group.
@@ -188,7 +190,9 @@ pub fn linked_groups(before: [Reservation], placement: [Size]) -> List<List<Size
   for first, party in before {
     invariant is_grouped.size == before.size and cuts_no_link(before, placement, is_grouped)
     invariant every group in groups {
-      is_self_contained(before, placement, group) and group.all_distinct(at => at)
+      not group.is_empty()
+        and is_self_contained(before, placement, group)
+        and group.all_distinct(at => at)
     }
 
     invariant every at in 0..before.size {
@@ -248,7 +252,8 @@ pub spec fn is_step(
   created: Set<Gap>,
   step: Step,
 ) -> Bool {
-  is_self_contained(before, placement, step.moved)
+  not step.moved.is_empty()
+    and is_self_contained(before, placement, step.moved)
     and step.moved.all_distinct(at => at)
     and every gap: Gap {
       is_own = is_affected(before, placement, step.moved, gap)
