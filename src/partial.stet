@@ -99,6 +99,7 @@ proof fn gaps_are_decided(whole: Whole, parties: [Size]) {
     is_gap(only_moving(whole.before, whole.after, parties), whole.today, gap)
       == is_gap(outcome_at(whole, parties, gap), whole.today, gap)
   } by {
+    // These are the three nights that make a gap.
     night_is_decided(whole, parties, gap, gap.night - 1)
     night_is_decided(whole, parties, gap, gap.night)
     night_is_decided(whole, parties, gap, gap.night + 1)
@@ -155,7 +156,6 @@ proof fn one_more_step(whole: Whole, made: [Size], step: Step) {
   claim is_self_contained(whole.before, whole.placement, made + step.moved)
   claim gap_count(earlier, whole.today) - gap_count(later, whole.today) == step.saving()
 
-  prove is_self_contained(whole.before, whole.placement, made + step.moved)
   prove every gap: Gap {
     by_earlier = is_affected(whole.before, whole.placement, made, gap)
     by_step = is_affected(whole.before, whole.placement, step.moved, gap)
@@ -164,6 +164,7 @@ proof fn one_more_step(whole: Whole, made: [Size], step: Step) {
         == (by_earlier or by_step)
   }
 
+  // So the gaps before and after this step differ by just its own.
   gaps_are_decided(whole, made)
   gaps_are_decided(whole, made + step.moved)
   books_no_site_twice(whole, made)
@@ -177,7 +178,6 @@ pub proof fn one_step_alone(whole: Whole, step: Step) {
   spec now = only_moving(whole.before, whole.after, step.moved)
   claim gap_count(whole.before, whole.today) - gap_count(now, whole.today) == step.saving()
 
-  prove only_moving(whole.before, whole.after, []) == whole.before
   one_more_step(whole, [], step)
 }
 
@@ -202,10 +202,6 @@ proof fn one_choice(whole: Whole, all: [Step], chosen: [Size]) {
     spec earlier = chosen[..chosen.size - 1]
     one_choice(whole, all, earlier)
     one_more_step(whole, movers_in(all, earlier), all[last])
-    prove identical(movers_in(all, chosen), movers_in(all, earlier) + all[last].moved)
-    prove saving_in(all, chosen) == saving_in(all, earlier) + all[last].saving()
-  } else {
-    prove now == whole.before
   }
 
   books_no_site_twice(whole, movers_in(all, chosen))

@@ -116,6 +116,8 @@ fn group_of(
     invariant 0 <= visited <= group.size and group.has(first) and group.all_distinct(at => at)
     invariant marks(old is_grouped, group, is_grouped)
     invariant every at in group { is_move(before, placement, at) }
+
+    // Every link from a party that's been visited has been followed.
     invariant every done in 0..visited {
       every other in 0..before.size {
         if are_linked(before, placement, group[done], other) { is_grouped[other] }
@@ -189,18 +191,9 @@ pub fn linked_groups(before: [Reservation], placement: [Size]) -> List<List<Size
   var groups = List<List<Size>>(), is_grouped = List.filled(before.size, false)
   for first, party in before {
     invariant is_grouped.size == before.size and cuts_no_link(before, placement, is_grouped)
-    invariant every group in groups {
-      not group.is_empty()
-        and is_self_contained(before, placement, group)
-        and group.all_distinct(at => at)
-    }
 
     invariant every at in 0..before.size {
       groups.count(group => group.has(at)) == Int(is_grouped[at])
-    }
-
-    invariant every at in 0..before.size {
-      if is_grouped[at] { is_move(before, placement, at) }
     }
 
     invariant every at in 0..first {
