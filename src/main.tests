@@ -202,6 +202,36 @@ test "the example gets the plan that README.md shows" with scenarios {
   })
 }
 
+test "the example gets the steps that README.md shows" with scenarios {
+  with_bookings([], () => {
+    write_file("sites.csv", example_sites)
+    write_file("bookings.csv", example_bookings)
+    expect run_command("{command} --move-until 2027-07-10 --max-moves 20 --steps")
+      == CommandResult {
+        stdout: """
+          Moving 2 parties takes the one-night gaps from 5 to 3.
+
+          Step 1, for 2 gaps fewer (2):
+            Reservation  Arrive      Depart      From  To  Guest
+            R2           2027-06-14  2027-06-17  A1    A2  Bo Diaz
+            R4           2027-06-15  2027-06-18  A2    A1  Di Shah
+
+          Gaps closed (2):
+            Night       Site  Step
+            2027-06-13  A1    1
+            2027-06-14  A2    1
+
+          Gaps that remain (3):
+            Night       Site
+            2027-06-10  A2
+            2027-06-10  T1
+            2027-06-13  T1
+
+          """,
+      }
+  })
+}
+
 test "dates at the end of the calendar, and a stay of thousands of years" with scenarios {
   rows = ["R1,Ann,A1,2020-01-01,9999-12-28,0,,no", "R2,Bo,A1,9999-12-29,9999-12-31,0,,no"]
   with_bookings(rows, () => {
