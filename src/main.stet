@@ -22,7 +22,7 @@ data Options {
   move_until: time.Date?,  // move only parties that arrive on or before this date
   max_moves: big.Nat?,     // move at most this many parties
   steps: Bool,             // show the plan in steps, each of which can be made or skipped by itself
-} where are_in_order(move_from, move_until), "--move-from is later than --move-until"
+}
 
 Options is cli.Cli {
   sites as "SITES",
@@ -133,6 +133,10 @@ fn main() -> u8 {
   claim if io.with_stdout failed _ { result == 3 }
 
   options = cli.read<Options>("gapcloser") catch e { return cli.report(e) }
+  if not are_in_order(options.move_from, options.move_until) {
+    return cli.report(cli.invalid("gapcloser", "--move-from is later than --move-until"))
+  }
+
   (site_text, reservation_text) = {
     (io.read_text(options.sites.path()), io.read_text(options.reservations.path()))
   } catch e {
