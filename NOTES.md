@@ -1,7 +1,11 @@
 # Notes
 
 ## Open questions about the spec
-None.
+- After `--refused`, "the other moves stand" can clash with rules 3, 5 and 13, and then those win. So
+  the report may lack moves that nobody refused, and its usual form has no place to say which. Should
+  it list them, since those guests may have been phoned already?
+- A step that saves nothing after the refusals is dropped whole, even if some of its moves would save a
+  gap without the others. Should the best part of it be kept?
 
 ## Rules that must always hold
 1. Every party keeps its dates, and spends its whole stay on one site.
@@ -22,6 +26,8 @@ None.
 13. Every move is in exactly one step, and every step saves at least one gap, with or without `--steps`.
 14. No plan moves more parties than `--max-moves`, or anyone who arrives before `--move-from` or after
     `--move-until`.
+15. A party that refused never moves.
+16. Every move that's shown with `--refused` is in the plan without it, to the same site.
 
 ## Other rules
 - A party that's due today counts as arrived, since the files don't say who has checked in.
@@ -58,3 +64,11 @@ None.
 - The plan "without `--max-moves`", which a limited plan is compared with, has the same dates to move
   from and until.
 - Bookings with no gaps get the usual line that says so, whatever the limits.
+- A refusal also takes out each move that needed the refusing party's site, and each that needed one of
+  those parties' sites, and so on. Then it takes out each step of what's left that saves no gap. Every
+  other move stands, even one that only made room, if its step still saves a gap.
+- All of a run's refusals are taken together. So a move that was dropped with a step that saved nothing
+  can come back when another party in that step refuses.
+- `--refused` ignores any kind of space around an id, there or in the file. So two ids that differ only
+  by a no-break space at one end, and look the same in the report, are refused together.
+- Every id that `--refused` doesn't know is named, once, whether or not there's a plan.
