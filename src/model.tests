@@ -165,3 +165,22 @@ pub fn expect_no_better_step(ground: Campground, placement: [Size]) {
     }
   }
 }
+
+// Keeps the refusers where they booked, then whoever has moved into a double booking, until nobody
+// has, and then everyone in a step that saves nothing.
+pub fn after_refusals(ground: Campground, whole: [Size], refusers: [Size]) -> List<Size> {
+  var movers = steps(ground, whole).flat_map(step => step).filter(at => not refusers.has(at))
+  loop {
+    now = placed(ground, only_moving(ground, whole, movers))
+    blocked = movers.filter(at => {
+      now.count(other => is_double_booked([now[at], other])) > 1  // One of those is itself.
+    })
+
+    if blocked.is_empty() { break }
+    movers.retain(at => not blocked.has(at))
+  }
+
+  useful = steps(ground, only_moving(ground, whole, movers))
+    .filter(step => gaps_saved(ground, only_moving(ground, whole, step)) >= 1)
+  only_moving(ground, whole, useful.flat_map(step => step))
+}
