@@ -4,10 +4,12 @@ import cli
 import io
 import system
 import time
+import unicode
 import ./calendar
 import ./campground { Campground, Limits }
 import ./input
 import ./plan
+import ./refusals
 import ./report
 import ./search
 
@@ -22,6 +24,7 @@ data Options {
   move_until: time.Date?,  // move only parties that arrive on or before this date
   max_moves: big.Nat?,     // move at most this many parties
   steps: Bool,             // show the plan in steps, each of which can be made or skipped by itself
+  refused: List<Text>,     // keep this reservation on its site, and show what's left of the plan
 }
 
 Options is cli.Cli {
@@ -30,7 +33,8 @@ Options is cli.Cli {
   today as "--today DATE",
   move_from as "--move-from DATE",
   move_until as "--move-until DATE",
-  max_moves as "--max-moves N"
+  max_moves as "--max-moves N",
+  refused as "--refused ID"
 }
 
 fn are_in_order(from: time.Date?, until: time.Date?) -> Bool {
@@ -54,6 +58,8 @@ fn Options.limits(self) -> Limits {
   }
 }
 
+fn Options.refused_ids(self) -> Set<Text> { Set.of(@refused.map(id => copy unicode.trim(id))) }
+
 const rejected_code: u8 = 1
 const unreadable_code: u8 = 2
 const lost_output_code: u8 = 3
@@ -67,7 +73,13 @@ fn report_problems(file: cli.File, rejected: input.Rejected) -> u8 {
   rejected_code
 }
 
-fn advice(ground: Campground, shows_steps: Bool) -> Text {
+fn report_unknown_ids(ids: Set<Text>) -> u8 {
+  names = ids.keys().map(id => "\"{id}\"").join(", ")
+  message = "--refused: no stay that ends today or later has the id {names}"
+  cli.report(cli.invalid("gapcloser", system.unquoted_line(message)))
+}
+
+fn advice(ground: Campground, shows_steps: Bool, refused: Set<Text>) -> Text {
   proved require calendar.is_never_double_booked(ground.reservations)
 
   // The plan that's shown is one that passed the check for these bookings.
@@ -84,15 +96,25 @@ fn advice(ground: Campground, shows_steps: Bool) -> Text {
     }
   }
 
-  claim report.with_plan returned result or report.without_plan returned result
+  claim report.with_plan returned result
+    or report.without_plan returned result
+    or report.without_moves_left returned result
 
   offered = plan.offer(ground, search.best_placement(ground)) catch _ {
     panic("the search proposed a plan that breaks a rule")
   }
 
-  match offered {
+  whole = offered
+    else return report.without_plan(ground, calendar.gaps(ground.reservations, ground.today))
+  if refused.is_empty() { return report.with_plan(ground, whole, shows_steps) }
+
+  left = plan.offer(ground, refusals.placement_after(ground, whole, refused)) catch _ {
+    panic("the refusals left a plan that breaks a rule")
+  }
+
+  match left {
     some(found) => report.with_plan(ground, found, shows_steps)
-    none => report.without_plan(ground, calendar.gaps(ground.reservations, ground.today))
+    none => report.without_moves_left(ground, calendar.gaps(ground.reservations, ground.today))
   }
 }
 
@@ -117,7 +139,7 @@ fn main() -> u8 {
     }
   }
 
-  claim before advice(ground, _) {
+  claim before advice(ground, _, _) {
     input.read_sites(_) returned ground.sites
       and input.read_reservations(_, ground.sites, ground.today) returned ground.reservations
       and any cli.read<Options>(_, _, _, _, _) returned options {
@@ -127,7 +149,7 @@ fn main() -> u8 {
 
   // Exit code 0 means that the advice was printed whole, and output that's lost gets 3.
   claim if result == 0 {
-    any advice(_, _) returned text { io.printed() == text }
+    any advice(_, _, _) returned text { io.printed() == text }
   }
 
   claim if io.with_stdout failed _ { result == 3 }
@@ -149,8 +171,12 @@ fn main() -> u8 {
     return report_problems(options.reservations, e)
   }
 
+  refused = options.refused_ids()
+  unknown = refusals.unknown_ids(reservations, refused)
+  if not unknown.is_empty() { return report_unknown_ids(unknown) }
+
   ground = Campground { sites, reservations, today, limits: options.limits() }
-  text = advice(ground, options.steps)
+  text = advice(ground, options.steps, refused)
   io.with_stdout(add => add(text)) catch e {
     return io.report(lost_output_code, "gapcloser: the output is incomplete: {e}")
   }

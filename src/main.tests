@@ -660,3 +660,206 @@ test "the options work together, among six sites" with scenarios {
     "--max-moves 2 --move-until 2027-07-10 --steps",
   )
 }
+
+// The plan for these exchanges R2 and R4, and moves R6 in a step of its own.
+const two_steps: List<Text> = [
+  "R1,Ann Lee,A1,2027-06-08,2027-06-13,20,,no",
+  "R2,Bo Diaz,A1,2027-06-14,2027-06-17,20,,no",
+  "R3,Cy Park,A2,2027-06-09,2027-06-14,20,,no",
+  "R4,Di Shah,A2,2027-06-15,2027-06-18,20,,no",
+  "R5,Ed Novak,A1,2027-06-22,2027-06-24,20,,yes",
+  "R6,Flo Okoye,A1,2027-06-25,2027-06-27,20,,no",
+  "R7,Gus Hart,A1,2027-07-02,2027-07-04,20,,yes",
+  "R8,Hal Ito,A1,2027-07-05,2027-07-07,20,,yes",
+]
+
+// The plan for these moves R2.
+const three_stays: List<Text> = [
+  "R1,Ann Lee,A1,2027-06-12,2027-06-14,20,,no",
+  "R2,Bo Diaz,A1,2027-06-15,2027-06-17,20,,no",
+  "R3,Cy Park,A1,2027-06-18,2027-06-20,20,,no",
+]
+
+test "a refused move is left out, and its gap remains" with scenarios {
+  expected = """
+    Moving 2 parties takes the one-night gaps from 4 to 2.
+
+    Moves, to be made all together (2):
+      Reservation  Arrive      Depart      From  To  Guest
+      R2           2027-06-14  2027-06-17  A1    A2  Bo Diaz
+      R4           2027-06-15  2027-06-18  A2    A1  Di Shah
+
+    Gaps closed (2):
+      Night       Site
+      2027-06-13  A1
+      2027-06-14  A2
+
+    Gaps that remain (2):
+      Night       Site
+      2027-06-24  A1
+      2027-07-04  A1
+
+    """
+  expect_report(alike_sites, two_steps, expected, "--refused R6")
+}
+
+test "steps are numbered afresh, and an id may be repeated" with scenarios {
+  expected = """
+    Moving 1 party takes the one-night gaps from 4 to 3.
+
+    Step 1, for 1 gap fewer (1):
+      Reservation  Arrive      Depart      From  To  Guest
+      R6           2027-06-25  2027-06-27  A1    A2  Flo Okoye
+
+    Gaps closed (1):
+      Night       Site  Step
+      2027-06-24  A1    1
+
+    Gaps that remain (3):
+      Night       Site
+      2027-06-13  A1
+      2027-06-14  A2
+      2027-07-04  A1
+
+    """
+  expect_report(alike_sites, two_steps, expected, "--steps --refused R4 --refused R2 --refused R4")
+}
+
+test "the rest of a refuser's step stands" with scenarios {
+  rows = [
+    "R1,Ann Lee,A1,2027-06-12,2027-06-14,20,,yes",
+    "R2,Bo Diaz,A1,2027-06-15,2027-06-17,20,,no",
+    "R3,Cy Park,A1,2027-06-17,2027-06-19,20,,no",
+    "R4,Di Shah,A1,2027-06-20,2027-06-22,20,,yes",
+  ]
+  expected = """
+    Moving 1 party takes the one-night gaps from 2 to 1.
+
+    Step 1, for 1 gap fewer (1):
+      Reservation  Arrive      Depart      From  To  Guest
+      R3           2027-06-17  2027-06-19  A1    A2  Cy Park
+
+    Gaps closed (1):
+      Night       Site  Step
+      2027-06-19  A1    1
+
+    Gaps that remain (1):
+      Night       Site
+      2027-06-14  A1
+
+    """
+  expect_report(alike_sites, rows, expected, "--steps --refused R2")
+}
+
+test "nobody is moved in a refuser's place" with scenarios {
+  expected = """
+    No moves are left after the refusals, so the bookings stay as they are.
+
+    Gaps that remain (2):
+      Night       Site
+      2027-06-14  A1
+      2027-06-17  A1
+
+    """
+  expect_report(alike_sites, three_stays, expected, "--refused R2")
+}
+
+test "moves that refusals leave to spare aren't used" with scenarios {
+  expected = """
+    No moves are left after the refusals, so the bookings stay as they are.
+
+    Gaps that remain (4):
+      Night       Site
+      2027-06-13  A1
+      2027-06-14  A2
+      2027-06-24  A1
+      2027-07-04  A1
+
+    """
+  expect_report(alike_sites, two_steps, expected, "--max-moves 2 --refused R2 --refused R4")
+}
+
+test "naming a party that the plan doesn't move changes nothing" with scenarios {
+  expected = """
+    Moving 1 party takes the one-night gaps from 2 to 0.
+
+    Moves, to be made all together (1):
+      Reservation  Arrive      Depart      From  To  Guest
+      R2           2027-06-15  2027-06-17  A1    A2  Bo Diaz
+
+    Gaps closed (2):
+      Night       Site
+      2027-06-14  A1
+      2027-06-17  A1
+
+    """
+  expect_report(alike_sites, three_stays, expected, "--refused R3")
+}
+
+test "if there was no plan anyway, the report is as before" with scenarios {
+  rows = [
+    "R1,Ann Lee,A1,2027-06-12,2027-06-14,20,,yes",
+    "R2,Bo Diaz,A1,2027-06-15,2027-06-17,20,,no",
+    "R3,Cy Park,A2,2027-06-14,2027-06-19,20,,yes",
+  ]
+  expected = """
+    No plan was found that leaves fewer one-night gaps, so the bookings stay as they are.
+
+    Gaps that remain (1):
+      Night       Site
+      2027-06-14  A1
+
+    """
+  expect_report(alike_sites, rows, expected, "--refused R2")
+}
+
+test "one refusal stops an exchange, whichever party it's from" with scenarios {
+  with_bookings(two_steps, () => {
+    both = run_command("{command} --refused R2 --refused R4")
+    expect both.stdout.starts_with("Moving 1 party takes the one-night gaps from 4 to 3.")
+    for id in ["R2", "R4"] { expect run_command("{command} --refused {id}") == both }
+  })
+}
+
+test "spaces around an id are ignored, in the option and in the file" with scenarios {
+  id = each("R 2", " R 2\t", "R 2\u{a0}")
+  given = each("R 2", "  R 2 ", "\u{a0}R 2")
+  rows = ["R1,Ann,A1,2027-06-09,2027-06-13,0,,no", "{id},Bo,A1,2027-06-14,2027-06-16,0,,no"]
+  with_bookings(rows, () => {
+    expect run_command("{command} --refused '{given}'").stdout.starts_with("No moves are left")
+  })
+}
+
+fn unknown_id_error(ids: Str) -> CommandResult {
+  CommandResult {
+    exit_code: 2,
+    stderr: "gapcloser: --refused: no stay that ends today or later has the id {ids} (see --help)\n",
+  }
+}
+
+test "an id that's unknown, or in the wrong case, is named with its option" with scenarios {
+  with_bookings(two_steps, () => {
+    expect run_command("{command} --refused r6") == unknown_id_error(`"r6"`)
+    expect run_command("{command} --refused ' '") == unknown_id_error(`""`)
+    expect run_command("{command} --refused R2,R4") == unknown_id_error(`"R2,R4"`)
+    expect run_command("{command} --refused \u{1b}9") == unknown_id_error(`"\x1b9"`)
+    expect run_command("{command} --refused X --refused R2 --refused Y --refused X")
+      == unknown_id_error(`"X", "Y"`)
+  })
+}
+
+test "a stay that ends today can be named, but not one that's over, even with no gaps"
+    with scenarios {
+  rows = ["R1,Ann,A1,2027-06-07,2027-06-09,0,,no", "R2,Bo,A1,2027-06-09,2027-06-10,0,,no"]
+  with_bookings(rows, () => {
+    expect run_command("{command} --refused R2") == run_command(command)
+    expect run_command("{command} --refused R1") == unknown_id_error(`"R1"`)
+  })
+}
+
+test "a mistake in a file is reported before an unknown id" with scenarios {
+  with_bookings(["R1,Ann,Z9,2027-06-12,2027-06-14,0,,no"], () => {
+    outcome = run_command("{command} --refused R7")
+    expect outcome.exit_code == 1 and outcome == run_command(command)
+  })
+}

@@ -9,6 +9,11 @@ pub fn has_refused(refused: Set<Text>, party: Reservation) -> Bool {
   refused.has(unicode.trim(party.id))
 }
 
+// Returns the ids that belong to no reservation.
+pub fn unknown_ids(reservations: [Reservation], refused: Set<Text>) -> Set<Text> {
+  refused.difference(Set.of(reservations.map(party => copy unicode.trim(party.id))))
+}
+
 // Returns a site for each reservation. A move stands unless its party refused, its new site is no
 // longer free, or its step no longer saves a gap.
 pub fn placement_after(ground: Campground, whole: Plan, refused: Set<Text>) -> List<Size> {

@@ -54,6 +54,11 @@ pub fn without_plan(ground: Campground, gaps: Set<Gap>) -> Text {
     + gap_section("Gaps that remain", ground, gaps)
 }
 
+pub fn without_moves_left(ground: Campground, gaps: Set<Gap>) -> Text {
+  "No moves are left after the refusals, so the bookings stay as they are.\n"
+    + gap_section("Gaps that remain", ground, gaps)
+}
+
 fn move_order(plan: Plan, at: Size) -> (Day, Size) { (plan.reservations[at].arrive, at) }
 
 fn move_section(title: Str, ground: Campground, plan: Plan, moved: [Size]) -> Text {
