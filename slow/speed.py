@@ -43,9 +43,13 @@ with tempfile.TemporaryDirectory() as folder:
     seconds = {name: round(cpu_seconds(kind)) for name, kind in KINDS.items()}
     with_options = {name: round(cpu_seconds(MIXED_SITES, **options))
                     for name, options in OPTIONS.items()}
+    refusals = cpu_seconds(MIXED_SITES, steps=True, refusing=0.5) / 2  # That makes two runs.
 
 print("seconds for sites that are", seconds)
 assert max(seconds.values()) < MAX_SECONDS, f"that's over the limit of {MAX_SECONDS} s"
 
 print("seconds for mixed sites with", with_options)
 assert max(with_options.values()) <= 2 * seconds["mixed"], "that's over twice as long"
+
+print(f"seconds for mixed sites, averaged over runs with and without refusals: {refusals:.0f}")
+assert refusals <= 1.2 * seconds["mixed"], "refusals should take about as long"

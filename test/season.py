@@ -100,14 +100,33 @@ def check_steps(parties, output):
         assert after - before == {row[:2] for row in created if row[2] == number}
 
 
-def check_season(site_count, day_count, kind=MIXED_SITES, steps=False, **limits):
+def run(command):
+    return subprocess.run(command, check=True, stdout=subprocess.PIPE, text=True).stdout
+
+
+def run_with_refusals(command, share):
+    """Has a share of the plan's parties refuse, and compares the two reports' steps."""
+    whole = tables_under("Step", run(command))
+    names = [move[0] for step in whole for move in step]
+    refused = set(random.Random(1).sample(names, round(share * len(names))))
+    output = run(command + [f"--refused={name}" for name in sorted(refused)])
+
+    left = tables_under("Step", output)
+    moves = {move for step in left for move in step}
+    assert moves < {move for step in whole for move in step}
+    assert not any(move[0] in refused for move in moves)
+    assert all(step in left for step in whole if not any(move[0] in refused for move in step))
+    return output
+
+
+def check_season(site_count, day_count, kind=MIXED_SITES, steps=False, refusing=0, **limits):
     sites, parties = make_season(site_count, day_count, **kind)
     save("sites.csv", sites)
     save("reservations.csv", parties)
     command = [os.environ["PROGRAM"], "sites.csv", "reservations.csv", "--today", str(TODAY)]
     command += [f"--{name.replace('_', '-')}={value}" for name, value in limits.items()]
     command += ["--steps"] if steps else []
-    output = subprocess.run(command, check=True, stdout=subprocess.PIPE, text=True).stdout
+    output = run_with_refusals(command, refusing) if refusing else run(command)
 
     if steps:
         check_steps(parties, output)
@@ -151,6 +170,8 @@ if __name__ == "__main__":
     check_season(40, 150, steps=True)
     check_season(40, 150, steps=True, max_moves=20,
                  move_from=TODAY + 7 * NIGHT, move_until=TODAY + 30 * NIGHT)
+    check_season(5, 365, ALIKE_SITES, steps=True, refusing=0.1, max_moves=40)
+    check_season(40, 150, steps=True, refusing=0.3)
 
     # The best twenty moves of a season close at least two gaps each.
     gaps_before, gaps_after, _ = check_season(40, 150, max_moves=20)
