@@ -28,6 +28,9 @@ pub type Board {
 }
 
 pub fn Board.new(ground: read Campground) -> Board {
+  claim result.ground == ground
+    and result.placement == ground.reservations.map(booking => booking.site)
+
   var parties_on = List.filled(ground.sites.size, List<Size>())
   var rows = Map<(Length, List<Text>), Size>()
   var needs_of = List<Size>()
@@ -241,6 +244,15 @@ pub fn Board.gaps_added(self, party: Size, site: Size, leaving: Size? = none) ->
 
 // Makes moves that fit when they're made together. Returns how many fewer gaps there are.
 pub fn Board.make(edit self, moves: [Move]) -> ignorable Int {
+  claim @ground == old @ground and @placement.size == (old @placement).size
+  claim every party, site in @placement {
+    if moves.any(move => move.party == party) {
+      moves.has(Move { party, site })
+    } else {
+      site == (old @placement)[party]
+    }
+  }
+
   var saving = 0
   for Move { party, .. } in moves {
     site = @placement[party]
@@ -261,11 +273,24 @@ pub fn Board.make(edit self, moves: [Move]) -> ignorable Int {
 
 pub fn Board.move_back(self, party: Size) -> Move { Move { party, site: @booking(party).site } }
 
+// The party had that site in `earlier`, or it's the one that it booked.
+spec fn is_nothing_new(ground: Campground, earlier: [Size], party: Int, site: Size) -> Bool {
+  earlier.get(party) == site or ground.reservations.get(party)?.site == site
+}
+
 // A step that has been undone, and how many gaps it would save.
 pub data UndoneStep { moves: List<Move>, saving: Int }
 
 // Sends every party back to the site that it booked.
 pub fn Board.undo_steps(edit self) -> List<UndoneStep> {
+  claim @ground == old @ground and @placement.size == (old @placement).size
+  claim every party, site in @placement { is_nothing_new(@ground, old @placement, party, site) }
+  claim every step in result {
+    every move in step.moves {
+      is_nothing_new(@ground, old @placement, move.party, move.site)
+    }
+  }
+
   var undone = List<UndoneStep>()
   for group in steps.linked_groups(@ground.reservations, @placement) {
     moves = group.map(party => Move { party, site: @placement[party] })
@@ -277,6 +302,9 @@ pub fn Board.undo_steps(edit self) -> List<UndoneStep> {
 
 // Undoes each step that saves nothing. Returns true if there was one.
 pub fn Board.drop_useless_steps(edit self) -> Bool {
+  claim @placement.size == (old @placement).size
+  claim every party, site in @placement { is_nothing_new(old @ground, old @placement, party, site) }
+
   undone = @undo_steps()
   for step in undone {
     if step.saving > 0 { @make(step.moves) }

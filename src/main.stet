@@ -58,7 +58,13 @@ fn Options.limits(self) -> Limits {
   }
 }
 
-fn Options.refused_ids(self) -> Set<Text> { Set.of(@refused.map(id => copy unicode.trim(id))) }
+fn Options.refused_ids(self) -> Set<Text> {
+  claim every id: Text {
+    result.has(id) == any given in @refused { unicode.trim(given) == id }
+  }
+
+  Set.of(@refused.map(id => copy unicode.trim(id)))
+}
 
 const rejected_code: u8 = 1
 const unreadable_code: u8 = 2
@@ -89,8 +95,39 @@ fn advice(ground: Campground, shows_steps: Bool, refused: Set<Text>) -> Text {
     }
   }
 
+  // A party that refused never moves.
+  claim before report.with_plan(_, shown_plan, _) {
+    every at, party in ground.reservations {
+      if refused.has(unicode.trim(party.id)) { not shown_plan.moved.has(at) }
+    }
+  }
+
+  // Each move that's shown is one that the search proposed, which knows nothing of the refusals.
+  // With none, all of those are shown.
+  claim before report.with_plan(_, shown_plan, _) {
+    any search.best_placement(searched, _) returned proposed {
+      searched == ground and every at in 0..ground.reservations.size {
+        if shown_plan.moved.has(at) or refused.is_empty() {
+          shown_plan.reservations[at].site == proposed[at]
+        }
+      }
+    }
+  }
+
   // The bookings are left alone only if the check offered no plan, and then every gap is listed.
   claim before report.without_plan(shown_ground, gaps) {
+    shown_ground == ground and plan.offer returned none and every gap: calendar.Gap {
+      gaps.has(gap) == calendar.is_gap(ground.reservations, ground.today, gap)
+    }
+  }
+
+  // "No moves are left" is said if, and only if, there was a plan before that.
+  claim before report.without_plan(_, _) { plan.offer.calls.size == 1 }
+  claim before report.without_moves_left(_, _) {
+    not refused.is_empty() and any plan.offer(_, _) returned offered { offered is not none }
+  }
+
+  claim before report.without_moves_left(shown_ground, gaps) {
     shown_ground == ground and plan.offer returned none and every gap: calendar.Gap {
       gaps.has(gap) == calendar.is_gap(ground.reservations, ground.today, gap)
     }
@@ -122,7 +159,8 @@ fn main() -> u8 {
   claim never uses files except [files.read]
   claim never uses programs
 
-  // The advice is about the two files, the date and the limits that the command line gives.
+  // The advice is about the two files, the date, the limits and the refusals that the command line
+  // gives.
   claim before input.read_sites(text) {
     any cli.read<Options>(_, _, _, _, _) returned options {
       any io.read_text(path, _) returned contents {
@@ -139,11 +177,13 @@ fn main() -> u8 {
     }
   }
 
-  claim before advice(ground, _, _) {
+  claim before advice(ground, _, refused) {
     input.read_sites(_) returned ground.sites
       and input.read_reservations(_, ground.sites, ground.today) returned ground.reservations
       and any cli.read<Options>(_, _, _, _, _) returned options {
-        ground.today == options.today.day_number() and ground.limits == options.limits()
+        ground.today == options.today.day_number()
+          and ground.limits == options.limits()
+          and refused == options.refused_ids()
       }
   }
 
