@@ -102,7 +102,7 @@ proof fn gaps_are_decided(whole: Whole, parties: [Size]) {
     // These are the three nights that make a gap.
     night_is_decided(whole, parties, gap, gap.night - 1)
     night_is_decided(whole, parties, gap, gap.night)
-    night_is_decided(whole, parties, gap, gap.night + 1)
+    night_is_decided(whole, parties, gap, gap.night + 1)  // The prover can find this one by itself.
   }
 }
 
@@ -168,7 +168,7 @@ proof fn one_more_step(whole: Whole, made: [Size], step: Step) {
   gaps_are_decided(whole, made)
   gaps_are_decided(whole, made + step.moved)
   books_no_site_twice(whole, made)
-  books_no_site_twice(whole, made + step.moved)
+  books_no_site_twice(whole, made + step.moved)  // Counting gaps needs this of both.
   count_follows_gaps(earlier, later, whole.today, step)
 }
 
