@@ -232,6 +232,27 @@ test "the example gets the steps that README.md shows" with scenarios {
   })
 }
 
+test "the example gets what README.md shows for a refusal" with scenarios {
+  with_bookings([], () => {
+    write_file("sites.csv", example_sites)
+    write_file("bookings.csv", example_bookings)
+    expect run_command("{command} --refused R2") == CommandResult {
+      stdout: """
+        No moves are left after the refusals, so the bookings stay as they are.
+
+        Gaps that remain (5):
+          Night       Site
+          2027-06-10  A2
+          2027-06-10  T1
+          2027-06-13  A1
+          2027-06-13  T1
+          2027-06-14  A2
+
+        """,
+    }
+  })
+}
+
 test "dates at the end of the calendar, and a stay of thousands of years" with scenarios {
   rows = ["R1,Ann,A1,2020-01-01,9999-12-28,0,,no", "R2,Bo,A1,9999-12-29,9999-12-31,0,,no"]
   with_bookings(rows, () => {
