@@ -102,14 +102,19 @@ fn advice(ground: Campground, shows_steps: Bool, refused: Set<Text>) -> Text {
     }
   }
 
-  // Each move that's shown is one that the search proposed, which knows nothing of the refusals.
-  // With none, all of those are shown.
+  // Each move that's shown is in the plan that the search found, which knows nothing of the
+  // refusals. With none, that whole plan is shown.
   claim before report.with_plan(_, shown_plan, _) {
     any search.best_placement(searched, _) returned proposed {
-      searched == ground and every at in 0..ground.reservations.size {
-        if shown_plan.moved.has(at) or refused.is_empty() {
-          shown_plan.reservations[at].site == proposed[at]
-        }
+      any plan.offer(_, checked) returned offered {
+        searched == ground
+          and checked == proposed
+          and offered is not none
+          and every at in 0..ground.reservations.size {
+            if shown_plan.moved.has(at) or refused.is_empty() {
+              shown_plan.reservations[at].site == proposed[at]
+            }
+          }
       }
     }
   }
@@ -121,7 +126,7 @@ fn advice(ground: Campground, shows_steps: Bool, refused: Set<Text>) -> Text {
     }
   }
 
-  // "No moves are left" is said if, and only if, there was a plan before that.
+  // If that's only because of refusals, the report says so, and it never blames them otherwise.
   claim before report.without_plan(_, _) { plan.offer.calls.size == 1 }
   claim before report.without_moves_left(_, _) {
     not refused.is_empty() and any plan.offer(_, _) returned offered { offered is not none }
