@@ -50,7 +50,7 @@ README.md or NOTES.md names each of the first four, so they aren't counted as bu
    unasked, which are easy to miss in a long plan. Should it keep the useful part, and list the rest?
 2. **Four ditto marks can hide a booking whose row has all its cells.** With the sites of example/, this
    is accepted, R4 goes unseen, and R2 is moved onto R4's guaranteed nights. The limit on commas is
-   settled, but README.md's warning covers only rows that are short of a cell.
+   settled, and README.md's warning now mentions this case too.
 
        id,site,arrive,depart,vehicle_length,hookups,guaranteed,guest,phone,email
        R1,A1,2027-06-08,2027-06-13,20,,no,Ann,1,a
