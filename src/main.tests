@@ -884,3 +884,57 @@ test "a mistake in a file is reported before an unknown id" with scenarios {
     expect outcome.exit_code == 1 and outcome == run_command(command)
   })
 }
+
+test "a move that another's refusal stops is listed before the steps" with scenarios {
+  expected = """
+    Moving 1 party takes the one-night gaps from 3 to 2.
+
+    Moves called off by others' refusals (1):
+      Reservation  Arrive      Depart      Stays on  Guest
+      R4           2027-06-15  2027-06-18  A2        Di Shah
+
+    Step 1, for 1 gap fewer (1):
+      Reservation  Arrive      Depart      From  To  Guest
+      R6           2027-06-25  2027-06-27  A1    A2  Flo Okoye
+
+    Gaps closed (1):
+      Night       Site  Step
+      2027-06-24  A1    1
+
+    Gaps that remain (2):
+      Night       Site
+      2027-06-13  A1
+      2027-06-14  A2
+
+    """
+  expect_report(alike_sites, two_steps[..6], expected, "--steps --refused R2")
+}
+
+// The plan for these moves R3 to A, R1 to B and R2 to C.
+const chain_sites = "site,max_length,hookups\nA,40,\nB,40,\nC,30,\n"
+
+const chain: List<Text> = [
+  "R2,Bo Diaz,A,2027-06-16,2027-06-18,20,,no",
+  "R1,Ann Lee,A,2027-06-13,2027-06-15,35,,no",
+  "R3,Cy Park,C,2027-06-11,2027-06-15,20,,no",
+  "R4,Di Shah,A,2027-06-09,2027-06-11,20,,no",
+  "R5,Ed Novak,B,2027-06-10,2027-06-13,20,,no",
+]
+
+test "moves that are called off are listed by arrival, even if none is left" with scenarios {
+  expected = """
+    No moves are left after the refusals, so the bookings stay as they are.
+
+    Moves called off by others' refusals (2):
+      Reservation  Arrive      Depart      Stays on  Guest
+      R1           2027-06-13  2027-06-15  A         Ann Lee
+      R2           2027-06-16  2027-06-18  A         Bo Diaz
+
+    Gaps that remain (2):
+      Night       Site
+      2027-06-10  C
+      2027-06-15  A
+
+    """
+  expect_report(chain_sites, chain, expected, "--refused R3")
+}
