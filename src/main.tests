@@ -1,5 +1,7 @@
 // These tests run the real main on a simulated machine.
+import random
 import server/scenarios { CommandResult, run_command, start_command, write_file }
+import ./samples
 
 const sites = "site,max_length,hookups\nA1,40,water power sewer\nA2,30,water power\n"
 const header = "id,guest,site,arrive,depart,vehicle_length,hookups,guaranteed\n"
@@ -937,4 +939,27 @@ test "moves that are called off are listed by arrival, even if none is left" wit
 
     """
   expect_report(chain_sites, chain, expected, "--refused R3")
+}
+
+// Returns the ids in a report's tables whose titles begin this way.
+fn ids_under(title: Str, text: Str) -> List<Text> {
+  text.split_text("\n\n")
+    .filter(section => section.starts_with(title))
+    .flat_map(section => section.lines()[2..].map(row => copy row.trim().cut(' ').0))
+}
+
+test "each of a plan's moves is shown, refused or called off, and only one of those" (seed: u64) {
+  var ground = samples.random_ground(seed, 4, 20), rng = random.new(seed)
+  if each(false, true) { ground = samples.with_limits(ground, seed) }
+  (shows_steps, title) = each((false, "Moves, to be made"), (true, "Step "))
+  planned = ids_under(title, advice(ground, shows_steps, Set()))
+
+  everyone = ground.reservations.map(party => party.id)
+  several = everyone.filter(_ => rng.chance(0.3))
+  for refused in planned.map(id => Set.of([id])) + [Set.of(several), Set.of(everyone), Set()] {
+    text = advice(ground, shows_steps, refused)
+    called_off = ids_under("Moves called off", text)
+    refusers = planned.filter(id => refused.has(id))
+    expect (ids_under(title, text) + refusers + called_off).sorted() == planned.sorted()
+  }
 }
