@@ -1,11 +1,7 @@
 # Notes
 
 ## Open questions about the spec
-- After `--refused`, "the other moves stand" can clash with rules 3, 5 and 13, and then those win. So
-  the report may lack moves that nobody refused, and its usual form has no place to say which. Should
-  it list them, since those guests may have been phoned already?
-- A step that saves nothing after the refusals is dropped whole, even if some of its moves would save a
-  gap without the others. Should the best part of it be kept?
+None.
 
 ## Rules that must always hold
 1. Every party keeps its dates, and spends its whole stay on one site.
@@ -28,6 +24,8 @@
     `--move-until`.
 15. A party that refused never moves.
 16. Every move that's shown with `--refused` is in the plan without it, to the same site.
+17. Every move of the plan without `--refused` is shown, refused or listed as called off, and only one of
+    those.
 
 ## Other rules
 - A party that's due today counts as arrived, since the files don't say who has checked in.
@@ -59,14 +57,16 @@
 - A cell of hookups is refused, in either file, if it has `no`, `not`, `none`, `without` or `w/o` among
   other words.
 - A stay of one night is accepted, and may be moved to fill a gap.
-- Moves are listed by arrival date, and then in the order of the file of reservations. Gaps are listed
-  by night, and then in the order of the file of sites.
+- Moves, and those that are called off, are listed by arrival date, and then in the order of the file of
+  reservations. Gaps are listed by night, and then in the order of the file of sites.
 - The plan "without `--max-moves`", which a limited plan is compared with, has the same dates to move
   from and until.
 - Bookings with no gaps get the usual line that says so, whatever the limits.
 - A refusal also takes out each move that needed the refusing party's site, and each that needed one of
   those parties' sites, and so on. Then it takes out each step of what's left that saves no gap. Every
   other move stands, even one that only made room, if its step still saves a gap.
+- It's settled that a step that saves nothing goes whole, even if part of it would save a gap, and that
+  `--refused` needs the first run's files.
 - All of a run's refusals are taken together. So a move that was dropped with a step that saved nothing
   can come back when another party in that step refuses.
 - `--refused` ignores any kind of space around an id, there or in the file. So two ids that differ only

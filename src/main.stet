@@ -85,18 +85,36 @@ fn report_unknown_ids(ids: Set<Text>) -> u8 {
   cli.report(cli.invalid("gapcloser", system.unquoted_line(message)))
 }
 
+// Each party that `proposed` moves is counted once, and no other party is shown or called off.
+spec fn accounts_for(
+  ground: Campground,
+  proposed: [Size],
+  shown: [Size],
+  refused: Set<Text>,
+  called_off: [Size],
+) -> Bool {
+  called_off.all_distinct(at => at) and every at, party in ground.reservations {
+    listings = Int(shown.has(at)) + Int(called_off.has(at))
+    if proposed.get(at) == party.site {
+      listings == 0
+    } else {
+      listings + Int(refused.has(unicode.trim(party.id))) == 1
+    }
+  }
+}
+
 fn advice(ground: Campground, shows_steps: Bool, refused: Set<Text>) -> Text {
   proved require calendar.is_never_double_booked(ground.reservations)
 
   // The plan that's shown is one that passed the check for these bookings.
-  claim before report.with_plan(shown_ground, shown_plan, _) {
+  claim before report.with_plan(shown_ground, shown_plan, _, _) {
     shown_ground == ground and any plan.offer(checked, _) returned offered {
       checked == ground and offered is some(found) and identical(found, shown_plan)
     }
   }
 
   // A party that refused never moves.
-  claim before report.with_plan(_, shown_plan, _) {
+  claim before report.with_plan(_, shown_plan, _, _) {
     every at, party in ground.reservations {
       if refused.has(unicode.trim(party.id)) { not shown_plan.moved.has(at) }
     }
@@ -104,7 +122,7 @@ fn advice(ground: Campground, shows_steps: Bool, refused: Set<Text>) -> Text {
 
   // Each move that's shown is in the plan that the search found, which knows nothing of the
   // refusals. With none, that whole plan is shown.
-  claim before report.with_plan(_, shown_plan, _) {
+  claim before report.with_plan(_, shown_plan, _, _) {
     any search.best_placement(searched, _) returned proposed {
       any plan.offer(_, checked) returned offered {
         searched == ground
@@ -119,6 +137,19 @@ fn advice(ground: Campground, shows_steps: Bool, refused: Set<Text>) -> Text {
     }
   }
 
+  // Each move of that plan is shown, refused or called off, and only one of those.
+  claim before report.with_plan(_, shown_plan, _, called_off) {
+    any search.best_placement(_, _) returned proposed {
+      accounts_for(ground, proposed, shown_plan.moved, refused, called_off)
+    }
+  }
+
+  claim before report.without_moves_left(_, _, called_off) {
+    any search.best_placement(_, _) returned proposed {
+      accounts_for(ground, proposed, [], refused, called_off)
+    }
+  }
+
   // The bookings are left alone only if the check offered no plan, and then every gap is listed.
   claim before report.without_plan(shown_ground, gaps) {
     shown_ground == ground and plan.offer returned none and every gap: calendar.Gap {
@@ -128,11 +159,11 @@ fn advice(ground: Campground, shows_steps: Bool, refused: Set<Text>) -> Text {
 
   // If that's only because of refusals, the report says so, and it never blames them otherwise.
   claim before report.without_plan(_, _) { plan.offer.calls.size == 1 }
-  claim before report.without_moves_left(_, _) {
+  claim before report.without_moves_left(_, _, _) {
     not refused.is_empty() and any plan.offer(_, _) returned offered { offered is not none }
   }
 
-  claim before report.without_moves_left(shown_ground, gaps) {
+  claim before report.without_moves_left(shown_ground, gaps, _) {
     shown_ground == ground and plan.offer returned none and every gap: calendar.Gap {
       gaps.has(gap) == calendar.is_gap(ground.reservations, ground.today, gap)
     }
@@ -154,10 +185,12 @@ fn advice(ground: Campground, shows_steps: Bool, refused: Set<Text>) -> Text {
     panic("the refusals left a plan that breaks a rule")
   }
 
-  match left {
-    some(found) => report.with_plan(ground, found, shows_steps)
-    none => report.without_moves_left(ground, calendar.gaps(ground.reservations, ground.today))
+  found = left else {
+    gaps = calendar.gaps(ground.reservations, ground.today)
+    return report.without_moves_left(ground, gaps, refusals.called_off(whole, refused, []))
   }
+
+  report.with_plan(ground, found, shows_steps, refusals.called_off(whole, refused, found.moved))
 }
 
 fn main() -> u8 {

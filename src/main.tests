@@ -242,6 +242,10 @@ test "the example gets what README.md shows for a refusal" with scenarios {
       stdout: """
         No moves are left after the refusals, so the bookings stay as they are.
 
+        Moves called off by others' refusals (1):
+          Reservation  Arrive      Depart      Stays on  Guest
+          R4           2027-06-15  2027-06-18  A2        Di Shah
+
         Gaps that remain (5):
           Night       Site
           2027-06-10  A2
@@ -840,7 +844,19 @@ test "one refusal stops an exchange, whichever party it's from" with scenarios {
   with_bookings(two_steps, () => {
     both = run_command("{command} --refused R2 --refused R4")
     expect both.stdout.starts_with("Moving 1 party takes the one-night gaps from 4 to 3.")
-    for id in ["R2", "R4"] { expect run_command("{command} --refused {id}") == both }
+
+    (id, partner) = each(
+      ("R2", "R4           2027-06-15  2027-06-18  A2        Di Shah"),
+      ("R4", "R2           2027-06-14  2027-06-17  A1        Bo Diaz"),
+    )
+
+    called_off = """
+      Moves called off by others' refusals (1):
+        Reservation  Arrive      Depart      Stays on  Guest
+        {partner}
+      """
+    expect run_command("{command} --refused {id}")
+      == CommandResult { stdout: both.stdout.replace("to 3.\n", "to 3.\n\n{called_off}\n") }
   })
 }
 
@@ -939,6 +955,26 @@ test "moves that are called off are listed by arrival, even if none is left" wit
 
     """
   expect_report(chain_sites, chain, expected, "--refused R3")
+}
+
+test "a later refusal can bring back a move that was called off" with scenarios {
+  expected = """
+    Moving 1 party takes the one-night gaps from 2 to 1.
+
+    Moves, to be made all together (1):
+      Reservation  Arrive      Depart      From  To  Guest
+      R1           2027-06-13  2027-06-15  A     B   Ann Lee
+
+    Gaps closed (1):
+      Night       Site
+      2027-06-15  A
+
+    Gaps that remain (1):
+      Night       Site
+      2027-06-10  C
+
+    """
+  expect_report(chain_sites, chain, expected, "--refused R3 --refused R2")
 }
 
 // Returns the ids in a report's tables whose titles begin this way.

@@ -37,6 +37,23 @@ pub fn placement_after(ground: Campground, whole: Plan, refused: Set<Text>) -> L
   board.placement
 }
 
+// Returns the parties that the whole plan moves, that didn't refuse, and that now stay.
+pub fn called_off(whole: Plan, refused: Set<Text>, still_moving: [Size]) -> List<Size> {
+  claim every party: Size {
+    result.has(party)
+      == (whole.moved.has(party)
+        and not still_moving.has(party)
+        and not refused.has(unicode.trim(whole.reservations[party].id)))
+  }
+
+  claim if whole.moved.all_distinct(party => party) { result.all_distinct(party => party) }
+
+  moving = Set.of(still_moving)
+  whole.moved.filter(party => {
+    not moving.has(party) and not refused.has(unicode.trim(whole.reservations[party].id))
+  })
+}
+
 // Returns the refusers, those who were to take their places, those who were to take theirs, and so
 // on.
 fn held_back(board: Board, refusers: [Size]) -> List<Size> {

@@ -54,15 +54,33 @@ pub fn without_plan(ground: Campground, gaps: Set<Gap>) -> Text {
     + gap_section("Gaps that remain", ground, gaps)
 }
 
-pub fn without_moves_left(ground: Campground, gaps: Set<Gap>) -> Text {
+pub fn without_moves_left(ground: Campground, gaps: Set<Gap>, called_off: [Size]) -> Text {
   "No moves are left after the refusals, so the bookings stay as they are.\n"
+    + called_off_section(ground, called_off)
     + gap_section("Gaps that remain", ground, gaps)
 }
 
-fn move_order(plan: Plan, at: Size) -> (Day, Size) { (plan.reservations[at].arrive, at) }
+fn move_order(ground: Campground, at: Size) -> (Day, Size) { (ground.reservations[at].arrive, at) }
+
+fn called_off_section(ground: Campground, called_off: [Size]) -> Text {
+  in_order = called_off.sorted_by(at => move_order(ground, at))
+  rows: List<List<Text>> = in_order.map(at => {
+    party = ground.reservations[at]
+    [
+      party.id,
+      date_text(party.arrive),
+      date_text(party.depart),
+      ground.sites[party.site].name,
+      party.guest,
+    ]
+  })
+
+  headings: List<Text> = ["Reservation", "Arrive", "Depart", "Stays on", "Guest"]
+  section("Moves called off by others' refusals", headings, rows)
+}
 
 fn move_section(title: Str, ground: Campground, plan: Plan, moved: [Size]) -> Text {
-  in_order = moved.sorted_by(at => move_order(plan, at))
+  in_order = moved.sorted_by(at => move_order(ground, at))
   rows: List<List<Text>> = in_order.map(at => {
     party = plan.reservations[at]
     [
@@ -86,7 +104,7 @@ fn changes_together(ground: Campground, plan: Plan) -> Text {
 
 fn changes_by_step(ground: Campground, plan: Plan) -> Text {
   in_order = plan.steps.sorted_by(step => {
-    step.moved.map(at => move_order(plan, at)).min() else panic("a step has a move")
+    step.moved.map(at => move_order(ground, at)).min() else panic("a step has a move")
   })
 
   var text = "", step_of = Map<Gap, Int>()
@@ -101,12 +119,18 @@ fn changes_by_step(ground: Campground, plan: Plan) -> Text {
     + gap_section("Gaps created", ground, plan.created, step_of)
 }
 
-pub fn with_plan(ground: Campground, plan: Plan, shows_steps: Bool = false) -> Text {
+pub fn with_plan(
+  ground: Campground,
+  plan: Plan,
+  shows_steps: Bool = false,
+  called_off: [Size] = [],
+) -> Text {
   parties = plan.moved.size.with_noun("party", "parties")
   before = plan.remaining.size + plan.closed.size
   after = plan.remaining.size + plan.created.size
   changes = if shows_steps { changes_by_step(ground, plan) } else { changes_together(ground, plan) }
   "Moving {parties} takes the one-night gaps from {before.with_commas()} to {after.with_commas()}.\n"
+    + called_off_section(ground, called_off)
     + changes
     + gap_section("Gaps that remain", ground, plan.remaining)
 }

@@ -79,3 +79,17 @@ test "steps are numbered by their first moves, and a step's moves are in the usu
 
     """
 }
+
+test "moves that are called off are in the same order as moves" {
+  ground = ground_with([stay(0, 20, 22), stay(1, 4, 19), stay(0, 4, 6)])
+  expect without_moves_left(ground, Set(), [2, 0, 1]) == """
+    No moves are left after the refusals, so the bookings stay as they are.
+
+    Moves called off by others' refusals (3):
+      Reservation  Arrive      Depart      Stays on  Guest
+      1/4          1970-01-05  1970-01-20  Ash
+      0/4          1970-01-05  1970-01-07  Pine
+      0/20         1970-01-21  1970-01-23  Pine
+
+    """
+}

@@ -116,6 +116,11 @@ def run_with_refusals(command, share):
     assert moves < {move for step in whole for move in step}
     assert not any(move[0] in refused for move in moves)
     assert all(step in left for step in whole if not any(move[0] in refused for move in step))
+
+    # Every other move is called off, and its party stays on the site that it was to leave.
+    dropped = [move for step in whole for move in step if move not in moves]
+    assert (sorted(rows_under("Moves called off", output))
+            == sorted(move[:4] for move in dropped if move[0] not in refused))
     return output
 
 
@@ -132,7 +137,7 @@ def check_season(site_count, day_count, kind=MIXED_SITES, steps=False, refusing=
         check_steps(parties, output)
 
     before = gaps(parties)
-    tables = tables_under("Step" if steps else "Moves", output)
+    tables = tables_under("Step" if steps else "Moves, to be made", output)
     moves = [move for table in tables for move in table]
     assert len(moves) <= limits.get("max_moves", len(parties))
     for name, arrive, depart, source, target in moves:
