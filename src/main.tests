@@ -999,3 +999,36 @@ test "each of a plan's moves is shown, refused or called off, and only one of th
     expect (ids_under(title, text) + refusers + called_off).sorted() == planned.sorted()
   }
 }
+
+const guest_warning = "gapcloser: bookings.csv has no column named guest, so a guest who extends a"
+  + " stay may be moved partway through it\n"
+
+test "a file with no guest column gets a warning, and the same report" with scenarios {
+  with_bookings([], () => {
+    write_file("sites.csv", alike_sites)
+    write_file(
+      "bookings.csv",
+      """
+        id,site,arrive,depart,vehicle_length,hookups,guaranteed,guest_name
+        R1,A1,2027-06-08,2027-06-13,20,,no,Ann Lee
+        R2,A1,2027-06-13,2027-06-15,20,,no,Ann Lee
+        R3,A1,2027-06-16,2027-06-18,20,,yes,Bo Diaz
+        """,
+    )
+    expect run_command(command) == CommandResult {
+      stdout: """
+        Moving 1 party takes the one-night gaps from 1 to 0.
+
+        Moves, to be made all together (1):
+          Reservation  Arrive      Depart      From  To  Guest
+          R2           2027-06-13  2027-06-15  A1    A2
+
+        Gaps closed (1):
+          Night       Site
+          2027-06-15  A1
+
+        """,
+      stderr: guest_warning,
+    }
+  })
+}
