@@ -1032,3 +1032,36 @@ test "a file with no guest column gets a warning, and the same report" with scen
     }
   })
 }
+
+test "every report either heeds the guests' names, or warns that it can't" with scenarios {
+  (heading, is_read) = each(
+    ("guest", true),
+    (" GUEST\u{a0}", true),
+    ("\"Guest\"", true),
+    ("guest_name", false),
+    ("guests", false),
+    ("name", false),
+    ("", false),
+  )
+
+  extended_stay = [
+    "R1,Ann Lee,A1,2027-06-08,2027-06-13,20,,no",
+    "R2,Ann Lee,A1,2027-06-13,2027-06-15,20,,no",
+    "R3,Bo Diaz,A1,2027-06-16,2027-06-18,20,,yes",
+  ]
+  (row_count, options) =
+    each((0, ""), (2, ""), (3, ""), (3, "--steps"), (3, "--max-moves 0"), (3, "--refused R2"))
+  rows = extended_stay[..row_count].join("\n")
+  with_bookings([], () => {
+    write_file("bookings.csv", header.replace(",guest,", ",{heading},") + rows)
+    outcome = run_command("{command} {options}")
+    if is_read {
+      expect outcome.exit_code == 0 and outcome.stderr == "" and not outcome.stdout.contains("R2")
+      return
+    }
+
+    // Apart from the warning, it's as if every name were blank.
+    write_file("bookings.csv", header + rows.replace("Ann Lee", "").replace("Bo Diaz", ""))
+    expect outcome == CommandResult { ..run_command("{command} {options}"), stderr: guest_warning }
+  })
+}
