@@ -50,6 +50,8 @@ None.
   group that has several sites needs an id for each.
 - Column, site, hookup and guest names are compared without regard to case or the spaces around them.
   Ids are compared with their case.
+- A `guest` column gets no warning, even if all its names are blank. A file without one gets the warning
+  even if it has no bookings, but not in a run that ends with a mistake and no report.
 - Whether a guest's bookings are in a row is judged on the bookings as given, before any plan.
 - Hookups are separated by spaces, commas or semicolons, and `none` means none. One doesn't stand in
   for another, so a site that offers both 30amp and 50amp has to list both.

@@ -199,8 +199,11 @@ spec fn are_sound(entries: [Entry<ReservationRow>], sites: [Site]) -> Bool {
   }
 }
 
+// Without a column of guests, every name is blank, so nobody is seen to extend a stay.
+pub data Bookings { reservations: List<Reservation>, has_guest_column: Bool }
+
 // Leaves out the stays that ended before today, since they can't affect tonight or any later night.
-pub fn read_reservations(text: Str, sites: [Site], today: Day) -> List<Reservation> {
+pub fn read_reservations(text: Str, sites: [Site], today: Day) -> Bookings {
   proved require sites.all_distinct(site => unicode.name_key(site.name))
 
   spec given = sheet.read<ReservationRow>(text)
@@ -214,15 +217,16 @@ pub fn read_reservations(text: Str, sites: [Site], today: Day) -> List<Reservati
 
   // Each stay that isn't in the past becomes a reservation, in order, with all that its row says.
   claim if succeeds {
-    result.size == current.size
-      and every at, party in result { is_reservation_for(current[at].row, sites, party) }
+    result.reservations.size == current.size and every at, party in result.reservations {
+      is_reservation_for(current[at].row, sites, party)
+    }
   }
 
   // Nobody's site looks free on a night that they have it, from last night on.
   claim if succeeds {
     every entry in given.entries {
       every night in max(entry.row.arrive.day_number(), today - 1)..entry.row.depart.day_number() {
-        any party in result {
+        any party in result.reservations {
           party.id == entry.row.id
             and party.site < sites.size
             and is_same_name(sites[party.site].name, entry.row.site)
@@ -234,7 +238,7 @@ pub fn read_reservations(text: Str, sites: [Site], today: Day) -> List<Reservati
 
   // The bookings keep the rules as they are.
   claim if succeeds {
-    calendar.is_never_double_booked(result) and every party in result {
+    calendar.is_never_double_booked(result.reservations) and every party in result.reservations {
       party.site < sites.size and is_suitable(sites[party.site], party)
     }
   }
@@ -251,7 +255,7 @@ pub fn read_reservations(text: Str, sites: [Site], today: Day) -> List<Reservati
   (reservations, conflicts) = reservations_for(file.entries, sites)
   problems = file.problems + misdated + conflicts
   if not problems.is_empty() { fail rejection(problems) }
-  reservations
+  Bookings { reservations, has_guest_column: file.columns.has("guest") }
 }
 
 fn ReservationRow.has_a_night(self) -> Bool { @arrive.day_number() < @depart.day_number() }

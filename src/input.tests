@@ -9,7 +9,7 @@ fn day(date: Str) -> Day {
 }
 
 fn read(text: Str) -> List<Reservation> {
-  read_reservations(text, read_sites(site_rows), day("2027-06-10"))
+  read_reservations(text, read_sites(site_rows), day("2027-06-10")).reservations
 }
 
 fn Rejected.lines(self) -> List<Text> { @problems.map(each => "{each.line}: {each.message}") }
@@ -229,7 +229,7 @@ test "a cell is read as just the hookups that its writer meant, or else refused"
       // This site has every word, so that only the reading of the cell can refuse the party.
       sites = [Site { name: "A1", max_length: 30, hookups: hookups_in(cell) }]
       row = "R1,A1,2027-06-11,2027-06-13,0,\"{cell}\",no"
-      read_reservations(header + row, sites, day("2027-06-10"))[0].hookups
+      read_reservations(header + row, sites, day("2027-06-10")).reservations[0].hookups
     }
 
     expect hookups == meant
@@ -289,7 +289,7 @@ test "a campground that's written out reads back, less its past stays" (
 
   sites = read_sites(untidy_csv(site_table, edit rng))
   expect sites == ground.sites
-  expect read_reservations(untidy_csv(party_table, edit rng), sites, today)
+  expect read_reservations(untidy_csv(party_table, edit rng), sites, today).reservations
     == ground.reservations.filter(party => party.depart >= today)
 }
 

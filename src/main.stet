@@ -79,6 +79,12 @@ fn report_problems(file: cli.File, rejected: input.Rejected) -> u8 {
   rejected_code
 }
 
+fn warn_of_no_guests(file: cli.File) {
+  harm = "a guest who extends a stay may be moved partway through it"
+  message = "{file.text()} has no column named guest, so {harm}"
+  Log.line("gapcloser: {system.unquoted_line(message)}")
+}
+
 fn report_unknown_ids(ids: Set<Text>) -> u8 {
   names = ids.keys().map(id => "\"{id}\"").join(", ")
   message = "--refused: no stay that ends today or later has the id {names}"
@@ -217,12 +223,23 @@ fn main() -> u8 {
 
   claim before advice(ground, _, refused) {
     input.read_sites(_) returned ground.sites
-      and input.read_reservations(_, ground.sites, ground.today) returned ground.reservations
+      and (any input.read_reservations(_, sites, today) returned bookings {
+        sites == ground.sites
+          and today == ground.today
+          and bookings.reservations == ground.reservations
+      })
       and any cli.read<Options>(_, _, _, _, _) returned options {
         ground.today == options.today.day_number()
           and ground.limits == options.limits()
           and refused == options.refused_ids()
       }
+  }
+
+  // The warning comes before the report, so that a reader who stops early still gets it.
+  claim before io.with_stdout(_) {
+    any input.read_reservations(_, _, _) returned bookings {
+      warn_of_no_guests.calls.size == Int(not bookings.has_guest_column)
+    }
   }
 
   // Exit code 0 means that the advice was printed whole, and output that's lost gets 3.
@@ -245,15 +262,23 @@ fn main() -> u8 {
 
   today = options.today.day_number()
   sites = input.read_sites(site_text) catch e { return report_problems(options.sites, e) }
-  reservations = input.read_reservations(reservation_text, sites, today) catch e {
+  bookings = input.read_reservations(reservation_text, sites, today) catch e {
     return report_problems(options.reservations, e)
   }
 
   refused = options.refused_ids()
-  unknown = refusals.unknown_ids(reservations, refused)
+  unknown = refusals.unknown_ids(bookings.reservations, refused)
   if not unknown.is_empty() { return report_unknown_ids(unknown) }
 
-  ground = Campground { sites, reservations, today, limits: options.limits() }
+  if not bookings.has_guest_column { warn_of_no_guests(options.reservations) }
+
+  ground = Campground {
+    sites,
+    reservations: take bookings.reservations,
+    today,
+    limits: options.limits(),
+  }
+
   text = advice(ground, options.steps, refused)
   io.with_stdout(add => add(text)) catch e {
     return io.report(lost_output_code, "gapcloser: the output is incomplete: {e}")

@@ -1065,3 +1065,15 @@ test "every report either heeds the guests' names, or warns that it can't" with 
     expect outcome == CommandResult { ..run_command("{command} {options}"), stderr: guest_warning }
   })
 }
+
+test "a run that has no report has no warning about guests" with scenarios {
+  (site, options, exit_code) = each(("Z9", "", 1), ("A1", "--refused R7", 2))
+  row = "R1,Ann,{site},2027-06-12,2027-06-14,0,,no"
+  with_bookings([row], () => {
+    outcome = run_command("{command} {options}")
+    expect outcome.exit_code == exit_code
+
+    write_file("bookings.csv", header.replace(",guest,", ",name,") + row)
+    expect run_command("{command} {options}") == outcome
+  })
+}

@@ -6,10 +6,11 @@ pub data Problem { line: Int, message: Text }
 
 pub data Entry<Row> { line: Int, row: Row }
 
-// The rows that could be read, and what's wrong with the rest of the file.
-pub data Sheet<Row> { entries: List<Entry<Row>>, problems: List<Problem> }
+// The columns' names in lower case, the rows that could be read, and what's wrong with the rest of
+// the file.
+pub data Sheet<Row> { columns: List<Text>, entries: List<Entry<Row>>, problems: List<Problem> }
 
-// Only a column that has no bearing on the plan may be left out.
+// Only the guests' names may be left out, and the command warns if they are.
 const cell_options = csv.RecordOptions { allow_missing: ["guest"], trim_cells: true }
 
 spec fn is_filled_in(cells: [List<u8>]) -> Bool {
@@ -73,21 +74,22 @@ pub fn read<Row: csv.Csv + Owned>(text: Str) -> Sheet<Row> {
   // No row is passed over in silence, unless it's blank.
   claim if result.problems.is_empty() { result.entries.size == filled_row_count(below_header) }
 
-  var entries = List<Entry<Row>>(), problems = List<Problem>()
+  var columns = List<Text>(), entries = List<Entry<Row>>(), problems = List<Problem>()
   {
     var reader = csv.named_reader(text, ',')
     header_line = reader.line
     if may_hide_a_row(reader.names, reader.names.size) {
-      return Sheet { entries, problems: [stray_quotes(header_line)] }
+      return Sheet { columns, entries, problems: [stray_quotes(header_line)] }
     }
 
     is_header_doubtful = may_end_in_a_row<Row>(reader.names)
     reader.rename_columns(name => unicode.name_key(name))
-    for column in missing_columns<Row>(reader.names) {
+    columns = reader.names
+    for column in missing_columns<Row>(columns) {
       problems.push(Problem { line: header_line, message: "there's no column named {column}" })
     }
 
-    if not problems.is_empty() { return Sheet { entries, problems } }
+    if not problems.is_empty() { return Sheet { columns, entries, problems } }
     while reader.next() {
       invariant reader.separator_byte() == ',' and not reader.is_exact()
       invariant if problems.is_empty() {
@@ -117,5 +119,5 @@ pub fn read<Row: csv.Csv + Owned>(text: Str) -> Sheet<Row> {
     problems.push(explain(text, e))
   }
 
-  Sheet { entries, problems }
+  Sheet { columns, entries, problems }
 }

@@ -27,6 +27,11 @@ END
 
 expect_exit 0 "$PROGRAM" sites.csv bookings.csv --today 2027-06-10
 expect_text out '2027-06-13  A1'
+expect_text err 'no column named guest'
+
+# A warning that can't be written costs neither the report nor its exit code.
+expect_exit 0 sh -c '"$PROGRAM" sites.csv bookings.csv --today 2027-06-10 2>&-'
+expect_text out '2027-06-13  A1'
 
 expect_exit 1 "$PROGRAM" bookings.csv sites.csv --today 2027-06-10
 expect_text err 'no column named max_length'

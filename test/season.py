@@ -101,7 +101,11 @@ def check_steps(parties, output):
 
 
 def run(command):
-    return subprocess.run(command, check=True, stdout=subprocess.PIPE, text=True).stdout
+    """The seasons have no guests' names, so each run warns of that, and of nothing else."""
+    outcome = subprocess.run(command, capture_output=True, text=True)
+    assert outcome.returncode == 0, outcome.stderr
+    assert re.fullmatch(r".* has no column named guest, .*\n", outcome.stderr), outcome.stderr
+    return outcome.stdout
 
 
 def run_with_refusals(command, share):
