@@ -299,6 +299,21 @@ test "a party that needs a sewer isn't sent to a site that says it has none" wit
   })
 }
 
+test "a site that says it has no sewer is refused, whatever is beside the denial" with scenarios {
+  cell = each("no\u{a0}water or sewer", "“no” sewer", "sewer no…", "sewer no/water yes")
+  rows = [
+    "R1,Ann Lee,A1,2027-06-08,2027-06-13,20,,no",
+    "R2,Bo Diaz,A1,2027-06-14,2027-06-17,24,sewer,no",
+  ]
+  with_bookings(rows, () => {
+    write_file("sites.csv", "site,max_length,hookups\nA1,40,power sewer water\nA2,40,{cell}\n")
+    expect run_command(command) == CommandResult {
+      exit_code: 1,
+      stderr: "gapcloser: sites.csv, line 3: hookups: can't say what's missing, so leave that out\n",
+    }
+  })
+}
+
 test "ditto marks that would hide a booking are refused" with scenarios {
   rows = [
     "R1,Ann Lee,A1,2027-06-08,2027-06-13,20,,no",
