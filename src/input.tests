@@ -238,6 +238,48 @@ test "a cell is read as just the hookups that its writer meant, or else refused"
   }
 }
 
+// Returns whether each of the two files is refused for having these hookups.
+fn refusals_of(cell: Str) -> List<Bool> {
+  quoted = "\"{cell.replace("\"", "\"\"")}\""
+  past_stay = "R1,A1,2027-06-01,2027-06-03,0,{quoted},no"  // So its site needn't suit it.
+  [site_problems("site,max_length,hookups\nA1,30,{quoted}"), problems_in([past_stay])].map(
+    problems => not problems.is_empty()
+  )
+}
+
+fn in_any_case(word: Str, seed: u64) -> Text {
+  var rng = random.new(seed), text = ""
+  for c in word.chars {
+    text.push_char(if rng.chance(0.5) { unicode.upper_char(c) } else { c })
+  }
+
+  text
+}
+
+const denial_words: List<Text> = ["no", "not", "none", "without", "w/o"]
+
+test "a denial beside a hookup is refused, unless a letter touches it" (seed: u64, drawn: Char) {
+  word = in_any_case(each(denial_words), seed)
+  c = each(drawn, '\u{a0}', '\u{200b}', '”', '…', '/', '-', '_', '5', 'x', 'é', 'ж', '水')
+
+  // An accent is part of the letter before it, and a "t" makes another denial of "no".
+  if unicode.category(c).label.starts_with("M") or c is 't' | 'T' { return }
+
+  is_refused = not unicode.is_letter(c)
+  for cell in ["{word}{c}sewer", "sewer{c}{word}", "sewer {word}{c}", "{c}{word} sewer"] {
+    expect refusals_of(cell) == [is_refused, is_refused]
+  }
+}
+
+test "a denial is accepted if its cell has no other letter or digit" (seed: u64) {
+  word = in_any_case(each(denial_words), seed)
+  (before, after) = each(("", ""), (" ", " ; "), ("“", "”"), ("- ", " -"), ("\u{a0}", "…"))
+  expect refusals_of("{before}{word}{after}") == [false, false]
+
+  other = each("x", "ж", "水", "5", "٥", word)
+  expect refusals_of("{before}{word}{after} {other}") == [true, true]
+}
+
 // Writes a table as people might, with its columns in any order and spaces around some cells.
 fn untidy_csv(rows: [List<Text>], edit rng: random.Rng) -> Text {
   var columns = List.filled_by(rows[0].size, column => column), text = ""
