@@ -56,8 +56,8 @@ None.
 - Hookups are separated by spaces, commas or semicolons, and `none` means none. One doesn't stand in
   for another, so a site that offers both 30amp and 50amp has to list both.
 - There's no fixed list of hookups. Any word is one, even in a remark such as `sewer broken`.
-- A cell of hookups is refused, in either file, if it has `no`, `not`, `none`, `without` or `w/o` among
-  other words.
+- In the rule on `no` and the like in a cell of hookups, letters and digits of any alphabet count, and
+  an accent is part of its letter, even if it's typed as a separate character.
 - A stay of one night is accepted, and may be moved to fill a gap.
 - Moves, and those that are called off, are listed by arrival date, and then in the order of the file of
   reservations. Gaps are listed by night, and then in the order of the file of sites.

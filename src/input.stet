@@ -33,22 +33,37 @@ ReservationRow is csv.Csv
 
 const hookup_separators = ascii_set(" \t\r\n,;")
 
-const punctuation = ascii_set_where(c => not c.is_letter() and not c.is_digit())
 const denying_words: List<Text> = ["no", "not", "none", "without", "w/o"]
 
-// This is true of "(no)" and "power/no", but not of "volcano" or "no-pets".
-fn ends_in_denial(word: Str) -> Bool {
-  key = unicode.name_key(word.trim_chars(punctuation))
-  denying_words.any(denial => {
-    before = key.strip_suffix(denial) else return false
-    not (before.bytes.last() is some(byte) and byte.is_letter())
-  })
+fn is_accent(c: Char) -> Bool {
+  unicode.category(c) is :nonspacing_mark | :spacing_mark | :enclosing_mark
+}
+
+// Returns true if the word is in the text with no letter directly before or after it, as "no" is in
+// "no-pets" and "power/no", but not in "volcano".
+fn stands_in(text: Str, word: Str) -> Bool {
+  var follows_letter = false
+  for (at, c) in unicode.char_indices(text) {
+    if not follows_letter and text[at..].strip_prefix(word) is some(rest) {
+      if not (rest.chars.first() is some(next) and unicode.is_letter(next)) { return true }
+    }
+
+    if not is_accent(c) { follows_letter = unicode.is_letter(c) }
+  }
+
+  false
+}
+
+fn count_letters_and_digits(text: Str) -> Int {
+  text.char_list().count(c => unicode.is_letter(c) or unicode.is_digit(c))
 }
 
 // A word that's alone in its cell, such as "none", has nothing to deny.
 fn has_denial(cell: Str) -> Bool {
-  words = cell.split_in(hookup_separators).filter(word => not word.is_blank())
-  words.size > 1 and words.any(word => ends_in_denial(word))
+  text = unicode.lower_simple(unicode.nfc(cell))
+  denying_words.any(word => {
+    stands_in(text, word) and count_letters_and_digits(text) > count_letters_and_digits(word)
+  })
 }
 
 fn hookups_in(cell: Str) -> List<Text> {

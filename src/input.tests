@@ -185,10 +185,19 @@ test hookups_in {
 }
 
 test has_denial {
-  " None; "       => false
-  "water no-pets" => false
-  "none water"    => true
-  "no hookups"    => true
+  " None; "                       => false
+  "water no-pets"                 => true
+  "no-pets"                       => true
+  "sewer not-working"             => true
+  "none water"                    => true
+  "no hookups"                    => true
+  "volcano no"                    => true
+  "non-potable north-tap volcano" => false
+  "sewer n/a"                     => false
+  "sewer no\u{308}"               => false
+  "se\u{301}no sewer"             => false
+  "पानीno sewer"                  => false
+  "❌\u{fe0f}no sewer"            => true
 }
 
 // Some of these only look like a denial.
