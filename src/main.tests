@@ -134,6 +134,23 @@ test "a guest's name matches in any case, and a blank one matches nothing" with 
     """)
 }
 
+test "a Turkish name matches its capitals" with scenarios {
+  rows = [
+    "R1,İPEK YILMAZ,A1,2027-06-08,2027-06-13,20,,no",
+    "R2,ipek Yılmaz,A1,2027-06-13,2027-06-15,20,,no",
+    "R3,Bo Diaz,A1,2027-06-16,2027-06-18,20,,yes",
+  ]
+  site_file = "site,max_length,hookups\nA1,40,non-potable north-tap volcano\nA2,40,none\n"
+  expect_report(site_file, rows, """
+    No plan was found that leaves fewer one-night gaps, so the bookings stay as they are.
+
+    Gaps that remain (1):
+      Night       Site
+      2027-06-15  A1
+
+    """)
+}
+
 test "a party isn't moved just to leave tonight unsellable on another site" with scenarios {
   rows = [
     "R1,Ann Lee,A1,2027-06-08,2027-06-10,20,,no",
