@@ -46,3 +46,36 @@ test "bookings on different sites, a night apart or with no name are separate pa
   blank = each("", " ", "\u{a0}")
   expect movable_on_day_10([stay_of(blank, 0, 11, 13), stay_of(blank, 0, 13, 15)]) == [true, true]
 }
+
+fn is_one_guest(first: Str, second: Str) -> Bool {
+  movable_on_day_10([stay_of(first, 0, 11, 13), stay_of(second, 0, 13, 15)]) == [false, false]
+}
+
+// Returns the name as it is, in capitals and in small letters, by the usual rules and by Turkish
+// ones, and each of those with its accents typed separately.
+fn spellings(name: Str) -> List<Text> {
+  cased: List<Text> = [
+    name,
+    unicode.upper(name),
+    unicode.lower(name),
+    unicode.upper(name.replace("i", "İ")),
+    unicode.lower(name.replace("I", "ı").replace("İ", "i")),
+  ]
+
+  cased + cased.map(each => unicode.nfd(each))
+}
+
+test "a name is one guest in any case, whatever its letters" (drawn: Char) {
+  name = each("A{drawn}z", "IŞIK", "Işık", "İpek", "Díaz", "Dı\u{301}az", "İ\u{323}z", "Weiß")
+  for spelling in spellings(name) { expect is_one_guest(name, spelling) }
+}
+
+test "the four kinds of i are one letter, and no other letters are" {
+  letters: List<Text> = ["Iıİi", "íÍ", "ïÏ", "ịỊ", "lL", "zZ", "żŻ", "sS", "şŞ", "1"]
+  (one, other) = (each(letters), each(letters))
+  for first in one.chars {
+    for second in other.chars {
+      expect is_one_guest("Y{first}lmaz", "Y{second}lmaz") == (one == other)
+    }
+  }
+}

@@ -59,13 +59,18 @@ pub fn move_count(ground: Campground, placement: [Size]) -> Int {
   count
 }
 
+// This covers the names that the tests give out, which are ASCII apart from the Turkish ı and İ.
+fn plain_name(party: Reservation) -> Text {
+  party.guest.trim().replace("ı", "i").replace("İ", "i").lower_ascii()
+}
+
 // Returns true if the party's guest also has its site on the night before or the night after.
 fn is_part_of_longer_stay(reservations: [Reservation], party: Reservation) -> Bool {
-  name = party.guest.trim().lower_ascii()
+  name = plain_name(party)
   name != "" and reservations.any(other => {
     other.site == party.site
       and [party.arrive - 1, party.depart].any(night => other.arrive <= night < other.depart)
-      and other.guest.trim().lower_ascii() == name
+      and plain_name(other) == name
   })
 }
 

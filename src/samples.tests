@@ -66,7 +66,9 @@ pub fn random_ground(seed: u64, site_count: Size, day_count: Size) -> Campground
   Campground { sites, reservations, today: 1 }
 }
 
-const guests: List<Text> = ["", " ", "Ann Lee", "Ann Lee", " ANN LEE", "Bo Diaz"]
+const guests: List<Text> = [
+  "", " ", "Ann Lee", "Ann Lee", " ANN LEE", "Bo Diaz", "İPEK YILMAZ", "ipek Yılmaz",
+]
 
 // Gives the parties so few names that some guests have bookings in a row.
 pub fn with_guests(take ground: Campground, seed: u64) -> Campground {
