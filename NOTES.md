@@ -49,7 +49,7 @@ None.
 - Two sites can't share a name, and two reservations that aren't in the past can't share an id. A
   group that has several sites needs an id for each.
 - Column, site, hookup and guest names are compared without regard to case or the spaces around them.
-  Ids are compared with their case.
+  Ids are compared with their case. Only in guests' names are `I`, `ı`, `İ` and `i` all one letter.
 - A `guest` column gets no warning, even if all its names are blank. A file without one gets the warning
   even if it has no bookings, but not in a run that ends with a mistake and no report.
 - Whether a guest's bookings are in a row is judged on the bookings as given, before any plan.

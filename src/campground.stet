@@ -63,12 +63,31 @@ pub spec fn is_same_name(one: Str, other: Str) -> Bool {
   unicode.name_key(one) == unicode.name_key(other)
 }
 
+// An accent that's a character of its own belongs to the letter before it.
+pub fn is_accent(c: Char) -> Bool {
+  unicode.category(c) is :nonspacing_mark | :spacing_mark | :enclosing_mark
+}
+
+const dot_above: Char = '\u{307}'
+
+// Two names with the same key are one guest. The capital of i is I in most languages, but in
+// Turkish it's İ, and I is the capital of ı. So all four count as one letter.
+fn guest_key(name: Str) -> Text {
+  var key = "", is_on_i = false
+  for c in unicode.nfd(unicode.name_key(name)).replace("ı", "i").chars {
+    if not is_accent(c) { is_on_i = c == 'i' }
+    if not (is_on_i and c == dot_above) { key.push_char(c) }
+  }
+
+  key
+}
+
 // The guest of `first` stays on, on the same site, under `second`.
 pub spec fn is_extended_by(first: Reservation, second: Reservation) -> Bool {
   first.site == second.site
     and first.depart == second.arrive
-    and is_same_name(first.guest, second.guest)
-    and unicode.name_key(first.guest) != ""
+    and guest_key(first.guest) == guest_key(second.guest)
+    and guest_key(first.guest) != ""
 }
 
 // A party that's due today may have checked in already, so it counts as having arrived.
@@ -86,12 +105,11 @@ pub fn Campground.movable(self) -> List<Bool> {
   claim result.size == @reservations.size
     and every at, party in @reservations { result[at] == may_move(self, party) }
 
-  arrivals =
-    Set.of(@reservations.map(party => (party.site, party.arrive, unicode.name_key(party.guest))))
+  arrivals = Set.of(@reservations.map(party => (party.site, party.arrive, guest_key(party.guest))))
   departures =
-    Set.of(@reservations.map(party => (party.site, party.depart, unicode.name_key(party.guest))))
+    Set.of(@reservations.map(party => (party.site, party.depart, guest_key(party.guest))))
   @reservations.map(party => {
-    guest = unicode.name_key(party.guest)
+    guest = guest_key(party.guest)
     is_part_of_longer_stay = guest != ""
       and (arrivals.has((party.site, party.depart, guest))
         or departures.has((party.site, party.arrive, guest)))

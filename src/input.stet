@@ -3,7 +3,7 @@ import csv
 import time
 import unicode
 import ./calendar
-import ./campground { Day, Length, Reservation, Site, is_same_name, is_suitable }
+import ./campground { Day, Length, Reservation, Site, is_accent, is_same_name, is_suitable }
 import ./sheet { Entry, Problem }
 
 // The failure for a file that can't be used. It lists all that was found, to be mended in one go.
@@ -34,10 +34,6 @@ ReservationRow is csv.Csv
 const hookup_separators = ascii_set(" \t\r\n,;")
 
 const denying_words: List<Text> = ["no", "not", "none", "without", "w/o"]
-
-fn is_accent(c: Char) -> Bool {
-  unicode.category(c) is :nonspacing_mark | :spacing_mark | :enclosing_mark
-}
 
 // Returns true if the word is in the text with no letter directly before or after it, as "no" is in
 // "no-pets" and "power/no", but not in "volcano".
