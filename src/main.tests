@@ -1109,3 +1109,85 @@ test "a run that has no report has no warning about guests" with scenarios {
     expect run_command("{command} {options}") == outcome
   })
 }
+
+test "empty tent sites don't spoil a limited plan" with scenarios {
+  rows = [
+    "R1,,A,2027-06-08,2027-06-15,20,,no",
+    "R2,,A,2027-06-17,2027-06-19,20,,no",
+    "R3,,A,2027-06-20,2027-06-22,20,,no",
+    "R4,,A,2027-06-23,2027-06-27,20,,no",
+    "R5,,B,2027-06-11,2027-06-15,20,,no",
+    "R6,,B,2027-06-16,2027-06-18,20,,no",
+    "R7,,B,2027-06-20,2027-06-23,20,,no",
+    "R8,,B,2027-06-25,2027-06-27,20,,no",
+    "R9,,C,2027-06-10,2027-06-13,20,,no",
+    "R10,,C,2027-06-15,2027-06-18,20,,no",
+    "R11,,C,2027-06-18,2027-06-21,20,,no",
+    "R12,,C,2027-06-22,2027-06-25,20,,yes",
+    "R13,,D,2027-06-09,2027-06-13,20,,no",
+    "R14,,D,2027-06-15,2027-06-18,20,,no",
+    "R15,,D,2027-06-18,2027-06-20,20,,yes",
+    "R16,,D,2027-06-21,2027-06-25,20,,no",
+  ]
+  expected = """
+    Moving 4 parties takes the one-night gaps from 6 to 2.
+
+    Moves, to be made all together (4):
+      Reservation  Arrive      Depart      From  To  Guest
+      R11          2027-06-18  2027-06-21  C     B
+      R3           2027-06-20  2027-06-22  A     C
+      R7           2027-06-20  2027-06-23  B     D
+      R16          2027-06-21  2027-06-25  D     B
+
+    Gaps closed (4):
+      Night       Site
+      2027-06-19  A
+      2027-06-20  D
+      2027-06-21  C
+      2027-06-22  A
+
+    Gaps that remain (2):
+      Night       Site
+      2027-06-10  B
+      2027-06-15  B
+
+    """
+  site_file = "site,max_length,hookups\nA,40,\nB,40,\nC,40,\nD,40,\n" + each("", "T1,0,\nT2,0,\n")
+  expect_report(site_file, rows, expected, "--max-moves 4")
+}
+
+test "hundreds of guaranteed tents don't hide a plan, and their gaps are listed" with scenarios {
+  var site_file = "site,max_length,hookups\nA,40,\nB,40,\nC,30,\n"
+  var rows: List<Text> = [
+    "R1,,A,2027-06-08,2027-06-13,40,,no",
+    "R2,,A,2027-06-14,2027-06-17,40,,no",
+    "R3,,A,2027-06-17,2027-06-20,40,,yes",
+    "R4,,B,2027-06-08,2027-06-14,40,,no",
+    "R5,,B,2027-06-14,2027-06-18,30,,no",
+    "R6,,C,2027-06-08,2027-06-14,30,,no",
+  ]
+  var expected = """
+    Moving 2 parties takes the one-night gaps from 301 to 300.
+
+    Moves, to be made all together (2):
+      Reservation  Arrive      Depart      From  To  Guest
+      R2           2027-06-14  2027-06-17  A     B
+      R5           2027-06-14  2027-06-18  B     C
+
+    Gaps closed (1):
+      Night       Site
+      2027-06-13  A
+
+    Gaps that remain (300):
+      Night       Site
+
+    """
+  for number in 1..=300 {
+    site_file.add("T{number},20,\n")
+    rows.push("E{number},,T{number},2027-06-20,2027-06-22,0,,yes")
+    rows.push("L{number},,T{number},2027-06-23,2027-06-25,0,,yes")
+    expected.add("  2027-06-22  T{number}\n")
+  }
+
+  expect_report(site_file, rows, expected)
+}
