@@ -74,17 +74,18 @@ fn is_part_of_longer_stay(reservations: [Reservation], party: Reservation) -> Bo
   })
 }
 
+pub fn is_free_to_move(ground: Campground, party: Reservation) -> Bool {
+  has_arrived = party.arrive <= ground.today
+  if party.is_guaranteed or has_arrived { return false }
+  if ground.limits.move_from is some(first) and party.arrive < first { return false }
+  if ground.limits.move_until is some(last) and party.arrive > last { return false }
+  not is_part_of_longer_stay(ground.reservations, party)
+}
+
 pub fn is_allowed(ground: Campground, placement: [Size]) -> Bool {
   for at, party in ground.reservations {
     site = ground.sites[placement[at]]
-    has_arrived = party.arrive <= ground.today
-    if placement[at] != party.site {
-      if party.is_guaranteed or has_arrived { return false }
-      if ground.limits.move_from is some(first) and party.arrive < first { return false }
-      if ground.limits.move_until is some(last) and party.arrive > last { return false }
-      if is_part_of_longer_stay(ground.reservations, party) { return false }
-    }
-
+    if placement[at] != party.site and not is_free_to_move(ground, party) { return false }
     if party.vehicle_length > site.max_length { return false }
     if party.hookups.any(hookup => not site.hookups.has(hookup)) { return false }
   }

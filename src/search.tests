@@ -1,3 +1,4 @@
+import random
 import ./campground { Limits, Reservation, Site }
 import ./model { expect_no_better_step }
 import ./samples { SmallDay, guaranteed, plain_site, random_ground, stay, with_guests }
@@ -31,7 +32,10 @@ test "a gap is worth closing however many parties that moves" {
 test "five sites are solved all at once, at any date, with no sampling" {
   // The party after the gap only fits the next site, and so does each party that's in the way.
   today = each(0, -719_528, 2_932_890)
-  var sites = List.filled_by(5, number => plain_site("{number}"))
+
+  // Any beyond five suit nobody who's free to move, so they don't count.
+  site_count = each(5, 6, 30)
+  var sites = List.filled_by(site_count, number => plain_site("{number}"))
   var reservations: List<Reservation> = [guaranteed(0, today + 1, today + 3)]
   for site in 0..4 {
     for suitable in [site, site + 1] { sites[suitable].hookups.push("kind {site}") }
@@ -200,4 +204,62 @@ test "no move or exchange would improve a plan within its limit" (
   ground =
     limited(each(random_ground(seed, 6, 20), samples.ground_with_long_stays(seed, 9)), max_moves)
   expect_no_better_step(ground, best_placement(ground, tries_per_pass: 0))
+}
+
+// Makes these sites suit nobody who's free to move, by their hookups or their lengths. They may
+// still suit parties that are fixed for any reason, and they keep their bookings and their gaps.
+fn closing_off(take ground: Campground, closed: [Size], by_length: Bool) -> Campground {
+  are_free = ground.reservations.map(party => model.is_free_to_move(ground, party))
+  for at, edit party in ground.reservations {
+    if not are_free[at] { continue }
+    if closed.has(party.site) {
+      party.is_guaranteed = true
+    } else if by_length {
+      party.vehicle_length += 100
+    } else {
+      party.hookups.push("sewer")
+    }
+  }
+
+  for at, edit site in ground.sites {
+    if closed.has(at) { continue }
+    if by_length { site.max_length += 100 } else { site.hookups.push("sewer") }
+  }
+
+  ground
+}
+
+fn without_site(take ground: Campground, site: Size) -> Campground {
+  _ = ground.sites.remove(site)
+  ground.reservations.retain(party => party.site != site)
+  for edit party in ground.reservations {
+    if party.site > site { party.site -= 1 }
+  }
+
+  ground
+}
+
+// Returns the id of each party that moves, and the name of its new site.
+fn moves_for(ground: Campground) -> List<(Text, Text)> {
+  var moves = List<(Text, Text)>()
+  for at, site in best_placement(ground, tries_per_pass: 1) {
+    party = ground.reservations[at]
+    if site != party.site { moves.push((party.id, ground.sites[site].name)) }
+  }
+
+  moves
+}
+
+test "a site that suits nobody who's free to move changes no move" (seed: u64, by_length: Bool) {
+  site_count = each(4, 7, 10)
+  var rng = random.new(seed), ground = with_guests(random_ground(seed, site_count, 16), seed)
+  if each(false, true) { ground = samples.with_limits(ground, seed) }
+  closed = List.filled_by(site_count, site => Size(site)).filter(_ => rng.chance(0.3))
+  ground = closing_off(ground, closed, by_length)
+
+  moves = moves_for(ground)
+  for site in reverse closed {
+    ground = without_site(ground, site)
+    expect moves_for(ground) == moves
+  }
 }
