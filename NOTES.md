@@ -26,6 +26,7 @@ None.
 16. Every move that's shown with `--refused` is in the plan without it, to the same site.
 17. Every move of the plan without `--refused` is shown, refused or listed as called off, and only one of
     those.
+18. Adding a site that suits no party that's free to move changes no move.
 
 ## Other rules
 - A party that's due today counts as arrived, since the files don't say who has checked in.
@@ -63,6 +64,8 @@ None.
   reservations. Gaps are listed by night, and then in the order of the file of sites.
 - The plan "without `--max-moves`", which a limited plan is compared with, has the same dates to move
   from and until.
+- A site suits a party by its length and hookups alone. So one that suits a party that's free to move
+  counts toward the five that are solved exactly, even if it's taken on all of that party's nights.
 - Bookings with no gaps get the usual line that says so, whatever the limits.
 - A refusal also takes out each move that needed the refusing party's site, and each that needed one of
   those parties' sites, and so on. Then it takes out each step of what's left that saves no gap. Every

@@ -119,3 +119,21 @@ pub fn Campground.movable(self) -> List<Bool> {
       and not is_part_of_longer_stay
   })
 }
+
+// Returns the sites that suit a party that may move. Nobody can take or leave any other.
+pub fn Campground.sites_in_play(self) -> List<Size> {
+  claim every at, site in @sites {
+    result.has(at)
+      == any party in @reservations { may_move(self, party) and is_suitable(site, party) }
+  }
+
+  movable = @movable()
+  var found = List<Size>()
+  for at, site in @sites {
+    if any party in 0..@reservations.size { movable[party] and site.suits(@reservations[party]) } {
+      found.push(at)
+    }
+  }
+
+  found
+}

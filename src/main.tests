@@ -168,13 +168,26 @@ test "a party isn't moved just to leave tonight unsellable on another site" with
     """)
 }
 
+// Adds four sites that are of no use: first ones that suit nobody, and then ones that suit everyone
+// but are taken, which count toward the five that are solved exactly.
+fn expect_report_among_six(rows: [Str], expected: Str, options: Str = "") {
+  (length, taken) = each((0, 0), (40, 4))
+  var site_file = copy alike_sites, all_rows = rows.map(row => copy row)
+  for number in 1..=4 { site_file.add("T{number},{length},\n") }
+  for number in 1..=taken {
+    all_rows.push("S{number},,T{number},2027-06-01,2027-09-01,0,,yes")
+  }
+
+  expect_report(site_file, all_rows, expected, options)
+}
+
 test "a swap with a month's stay is found among six sites" with scenarios {
   rows = [
     "R1,Ann Lee,A1,2027-06-08,2027-06-13,20,,no",
     "R2,Bo Diaz,A1,2027-06-14,2027-06-17,20,,no",
     "R3,Cy Park,A2,2027-06-13,2027-07-13,20,,no",
   ]
-  expect_report(alike_sites + "T1,0,\nT2,0,\nT3,0,\nT4,0,\n", rows, """
+  expect_report_among_six(rows, """
     Moving 2 parties takes the one-night gaps from 1 to 0.
 
     Moves, to be made all together (2):
@@ -712,12 +725,7 @@ test "the options work together, among six sites" with scenarios {
       2027-07-23  A1
 
     """
-  expect_report(
-    alike_sites + "T1,0,\nT2,0,\nT3,0,\nT4,0,\n",
-    rows,
-    expected,
-    "--max-moves 2 --move-until 2027-07-10 --steps",
-  )
+  expect_report_among_six(rows, expected, "--max-moves 2 --move-until 2027-07-10 --steps")
 }
 
 // The plan for these exchanges R2 and R4, and moves R6 in a step of its own.

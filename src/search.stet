@@ -1,16 +1,20 @@
 // Looks for the placement with the fewest gaps, and among those, the fewest moves.
 //
-// A small campground is solved exactly. In a larger one, the search goes round the trouble spots,
-// which are the parties that are beside a gap or have been moved. For each it picks a few sites and
-// the surrounding dates, and gives those their best arrangement. It ends with a sweep, after which
-// no move of one party, and no exchange of two, would improve the plan, and every step saves a gap.
+// Sites that suit nobody who may move are set aside first, with their bookings, so they can't sway
+// it.
+//
+// A small campground is then solved exactly. In a larger one, the search goes round the trouble
+// spots, which are the parties that are beside a gap or have been moved. For each it picks a few
+// sites and the surrounding dates, and gives those their best arrangement. It ends with a sweep,
+// after which no move of one party, and no exchange of two, would improve the plan, and every step
+// saves a gap.
 //
 // A limit on moves comes into play only if that plan goes over it.
 import random
 import ./arrange { max_lanes }
 import ./board { Board, Window, all_dates }
 import ./budget
-import ./campground { Campground }
+import ./campground { Campground, Reservation }
 
 // These trade time for better plans, and were tuned on seasons of 12 to 500 sites.
 const max_passes = 20
@@ -26,6 +30,27 @@ pub fn best_placement(
   ground: Campground,
   tries_per_pass: Size = usual_tries_per_pass,
 ) -> List<Size> {
+  sites = ground.sites_in_play()
+  var positions = Map<Size, Size>()
+  for position, site in sites { positions[site] = position }
+
+  var parties = List<Size>(), reservations = List<Reservation>()
+  for party, booking in ground.reservations {
+    site = positions.get(booking.site) else continue
+    parties.push(party)
+    reservations.push(Reservation { ..booking, site })
+  }
+
+  in_play = Campground { ..ground, sites: sites.map(site => ground.sites[site]), reservations }
+  var placement = ground.reservations.map(booking => booking.site)
+  for at, position in search_all_sites(in_play, tries_per_pass) {
+    placement[parties[at]] = sites[position]
+  }
+
+  placement
+}
+
+fn search_all_sites(ground: Campground, tries_per_pass: Size = usual_tries_per_pass) -> List<Size> {
   var board = Board(ground)
   gap_cost = ground.reservations.size + 1  // No number of moves costs as much as this.
   if ground.sites.size <= max_lanes {

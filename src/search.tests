@@ -56,7 +56,7 @@ test "a chain of moves is found among many sites" {
     reservations.push(Reservation { ..stay(site, 4, 6), hookups: ["kind {site}"] })
   }
 
-  expect best_placement(Campground { sites, reservations, today: 0 }) == [0, 20, 40, 60]
+  expect search_all_sites(Campground { sites, reservations, today: 0 }) == [0, 20, 40, 60]
 }
 
 test "a large campground's plan keeps the rules and closes most gaps" {
@@ -88,6 +88,7 @@ test "no move or exchange would improve the plan, however long the stays" (
 ) {
   ground = samples.ground_with_long_stays(seed, 6 + extra_sites)
   expect_no_better_step(ground, best_placement(ground, tries_per_pass))
+  expect_no_better_step(ground, search_all_sites(ground, tries_per_pass))
 }
 
 test "an exchange is found however far the other stay runs, in either direction" {
@@ -102,7 +103,7 @@ test "an exchange is found however far the other stay runs, in either direction"
     [guaranteed(0, 0, 2), stay(0, -3, -1), stay(1, -nights, 0)],
   )
   for edit party in reservations { party.vehicle_length = 20 }
-  expect best_placement(Campground { sites, reservations, today: -200_000 }, tries_per_pass: 0)
+  expect search_all_sites(Campground { sites, reservations, today: -200_000 }, tries_per_pass: 0)
     == [0, 1, 0]
 }
 
@@ -137,7 +138,7 @@ test "the sweep is repeated until it gains nothing" {
     guaranteed(1, 1, 2),
   ]
 
-  expect best_placement(Campground { sites, reservations, today: 0 }, tries_per_pass: 0)
+  expect search_all_sites(Campground { sites, reservations, today: 0 }, tries_per_pass: 0)
     == [0, 1, 2, 1]
 }
 
