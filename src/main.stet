@@ -5,13 +5,11 @@ import io
 import system
 import time
 import unicode
-import ./calendar
 import ./campground { Campground, Limits }
 import ./input
-import ./plan
+import ./outcome
 import ./refusals
 import ./report
-import ./search
 
 // Proposes site changes that close one-night gaps between campground bookings. It changes no file.
 data Options {
@@ -91,119 +89,11 @@ fn report_unknown_ids(ids: Set<Text>) -> u8 {
   cli.report(cli.invalid("gapcloser", system.unquoted_line(message)))
 }
 
-// Each party that `proposed` moves is counted once, and no other party is shown or called off.
-spec fn accounts_for(
-  ground: Campground,
-  proposed: [Size],
-  shown: [Size],
-  refused: Set<Text>,
-  called_off: [Size],
-) -> Bool {
-  called_off.all_distinct(at => at) and every at, party in ground.reservations {
-    listings = Int(shown.has(at)) + Int(called_off.has(at))
-    if proposed.get(at) == party.site {
-      listings == 0
-    } else {
-      listings + Int(refused.has(unicode.trim(party.id))) == 1
-    }
-  }
-}
-
-fn advice(ground: Campground, shows_steps: Bool, refused: Set<Text>) -> Text {
-  proved require calendar.is_never_double_booked(ground.reservations)
-
-  // The plan that's shown is one that passed the check for these bookings.
-  claim before report.with_plan(shown_ground, shown_plan, _, _) {
-    shown_ground == ground and any plan.offer(checked, _) returned offered {
-      checked == ground and offered is some(found) and identical(found, shown_plan)
-    }
-  }
-
-  // A party that refused never moves.
-  claim before report.with_plan(_, shown_plan, _, _) {
-    every at, party in ground.reservations {
-      if refused.has(unicode.trim(party.id)) { not shown_plan.moved.has(at) }
-    }
-  }
-
-  // Each move that's shown is in the plan that the search found, which knows nothing of the
-  // refusals. With none, that whole plan is shown.
-  claim before report.with_plan(_, shown_plan, _, _) {
-    any search.best_placement(searched, _) returned proposed {
-      any plan.offer(_, checked) returned offered {
-        searched == ground
-          and checked == proposed
-          and offered is not none
-          and every at in 0..ground.reservations.size {
-            if shown_plan.moved.has(at) or refused.is_empty() {
-              shown_plan.reservations[at].site == proposed[at]
-            }
-          }
-      }
-    }
-  }
-
-  // Each move of that plan is shown, refused or called off, and only one of those.
-  claim before report.with_plan(_, shown_plan, _, called_off) {
-    any search.best_placement(_, _) returned proposed {
-      accounts_for(ground, proposed, shown_plan.moved, refused, called_off)
-    }
-  }
-
-  claim before report.without_moves_left(_, _, called_off) {
-    any search.best_placement(_, _) returned proposed {
-      accounts_for(ground, proposed, [], refused, called_off)
-    }
-  }
-
-  // The bookings are left alone only if the check offered no plan, and then every gap is listed.
-  claim before report.without_plan(shown_ground, gaps) {
-    shown_ground == ground and plan.offer returned none and every gap: calendar.Gap {
-      gaps.has(gap) == calendar.is_gap(ground.reservations, ground.today, gap)
-    }
-  }
-
-  // If that's only because of refusals, the report says so, and it never blames them otherwise.
-  claim before report.without_plan(_, _) { plan.offer.calls.size == 1 }
-  claim before report.without_moves_left(_, _, _) {
-    not refused.is_empty() and any plan.offer(_, _) returned offered { offered is not none }
-  }
-
-  claim before report.without_moves_left(shown_ground, gaps, _) {
-    shown_ground == ground and plan.offer returned none and every gap: calendar.Gap {
-      gaps.has(gap) == calendar.is_gap(ground.reservations, ground.today, gap)
-    }
-  }
-
-  claim report.with_plan returned result
-    or report.without_plan returned result
-    or report.without_moves_left returned result
-
-  offered = plan.offer(ground, search.best_placement(ground)) catch _ {
-    panic("the search proposed a plan that breaks a rule")
-  }
-
-  whole = offered
-    else return report.without_plan(ground, calendar.gaps(ground.reservations, ground.today))
-  if refused.is_empty() { return report.with_plan(ground, whole, shows_steps) }
-
-  left = plan.offer(ground, refusals.placement_after(ground, whole, refused)) catch _ {
-    panic("the refusals left a plan that breaks a rule")
-  }
-
-  found = left else {
-    gaps = calendar.gaps(ground.reservations, ground.today)
-    return report.without_moves_left(ground, gaps, refusals.called_off(whole, refused, []))
-  }
-
-  report.with_plan(ground, found, shows_steps, refusals.called_off(whole, refused, found.moved))
-}
-
 fn main() -> u8 {
   claim never uses files except [files.read]
   claim never uses programs
 
-  // The advice is about the two files, the date, the limits and the refusals that the command line
+  // The outcome is for the two files, the date, the limits and the refusals that the command line
   // gives.
   claim before input.read_sites(text) {
     any cli.read<Options>(_, _, _, _, _) returned options {
@@ -221,7 +111,7 @@ fn main() -> u8 {
     }
   }
 
-  claim before advice(ground, _, refused) {
+  claim before outcome.decide(ground, refused) {
     input.read_sites(_) returned ground.sites
       and (any input.read_reservations(_, sites, today) returned bookings {
         sites == ground.sites
@@ -235,6 +125,13 @@ fn main() -> u8 {
       }
   }
 
+  // The report is of that outcome, for those bookings.
+  claim before report.describe(shown_ground, shown, _) {
+    any outcome.decide(ground, _) returned decided {
+      ground == shown_ground and identical(decided, shown)
+    }
+  }
+
   // The warning comes before the report, so that a reader who stops early still gets it.
   claim before io.with_stdout(_) {
     any input.read_reservations(_, _, _) returned bookings {
@@ -242,9 +139,9 @@ fn main() -> u8 {
     }
   }
 
-  // Exit code 0 means that the advice was printed whole, and output that's lost gets 3.
+  // Exit code 0 means that the report was printed whole, and output that's lost gets 3.
   claim if result == 0 {
-    any advice(_, _, _) returned text { io.printed() == text }
+    any report.describe(_, _, _) returned text { io.printed() == text }
   }
 
   claim if io.with_stdout failed _ { result == 3 }
@@ -279,7 +176,7 @@ fn main() -> u8 {
     limits: options.limits(),
   }
 
-  text = advice(ground, options.steps, refused)
+  text = report.describe(ground, outcome.decide(ground, refused), options.steps)
   io.with_stdout(add => add(text)) catch e {
     return io.report(lost_output_code, "gapcloser: the output is incomplete: {e}")
   }

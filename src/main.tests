@@ -1028,12 +1028,12 @@ test "each of a plan's moves is shown, refused or called off, and only one of th
   var ground = samples.random_ground(seed, 4, 20), rng = random.new(seed)
   if each(false, true) { ground = samples.with_limits(ground, seed) }
   (shows_steps, title) = each((false, "Moves, to be made"), (true, "Step "))
-  planned = ids_under(title, advice(ground, shows_steps, Set()))
+  planned = ids_under(title, report.describe(ground, outcome.decide(ground, Set()), shows_steps))
 
   everyone = ground.reservations.map(party => party.id)
   several = everyone.filter(_ => rng.chance(0.3))
   for refused in planned.map(id => Set.of([id])) + [Set.of(several), Set.of(everyone), Set()] {
-    text = advice(ground, shows_steps, refused)
+    text = report.describe(ground, outcome.decide(ground, refused), shows_steps)
     called_off = ids_under("Moves called off", text)
     refusers = planned.filter(id => refused.has(id))
     expect (ids_under(title, text) + refusers + called_off).sorted() == planned.sorted()

@@ -3,7 +3,46 @@ import time
 import unicode
 import ./calendar { Gap }
 import ./campground { Campground, Day, Limits }
+import ./outcome { Outcome, Verdict }
 import ./plan { Plan }
+
+pub fn describe(ground: Campground, outcome: Outcome, shows_steps: Bool) -> Text {
+  opening =
+    "{summary(ground.limits, outcome.verdict)}\n" + called_off_section(ground, outcome.called_off)
+  match outcome.verdict {
+    :planned(plan) => {
+      changes = if shows_steps {
+        changes_by_step(ground, plan)
+      } else {
+        changes_together(ground, plan)
+      }
+
+      opening + changes + gap_section("Gaps that remain", ground, plan.remaining)
+    }
+    :unchanged(_, gaps) => opening + gap_section("Gaps that remain", ground, gaps)
+  }
+}
+
+fn summary(limits: Limits, verdict: Verdict) -> Text {
+  match verdict {
+    :planned(plan) => {
+      parties = plan.moved.size.with_noun("party", "parties")
+      before = (plan.remaining.size + plan.closed.size).with_commas()
+      after = (plan.remaining.size + plan.created.size).with_commas()
+      "Moving {parties} takes the one-night gaps from {before} to {after}."
+    }
+    :unchanged(reason, gaps) => {
+      why = match reason {
+        :no_moves_left => "No moves are left after the refusals"
+        :no_plan_found if gaps.is_empty() => "There are no one-night gaps"
+        :no_plan_found if limits != Limits {} => "No plan was found within the limits"
+        :no_plan_found => "No plan was found that leaves fewer one-night gaps"
+      }
+
+      "{why}, so the bookings stay as they are."
+    }
+  }
+}
 
 fn date_text(day: Int) -> Text { "{time.Date.from_day_number(Day(day))}" }
 
@@ -39,61 +78,35 @@ fn gap_section(
   section(title, headings, rows)
 }
 
-pub fn without_plan(ground: Campground, gaps: Set<Gap>) -> Text {
-  if gaps.is_empty() {
-    return "There are no one-night gaps, so the bookings stay as they are.\n"
-  }
-
-  wanted = if ground.limits == Limits {} {
-    "that leaves fewer one-night gaps"
-  } else {
-    "within the limits"
-  }
-
-  "No plan was found {wanted}, so the bookings stay as they are.\n"
-    + gap_section("Gaps that remain", ground, gaps)
-}
-
-pub fn without_moves_left(ground: Campground, gaps: Set<Gap>, called_off: [Size]) -> Text {
-  "No moves are left after the refusals, so the bookings stay as they are.\n"
-    + called_off_section(ground, called_off)
-    + gap_section("Gaps that remain", ground, gaps)
-}
-
 fn move_order(ground: Campground, at: Size) -> (Day, Size) { (ground.reservations[at].arrive, at) }
 
-fn called_off_section(ground: Campground, called_off: [Size]) -> Text {
-  in_order = called_off.sorted_by(at => move_order(ground, at))
-  rows: List<List<Text>> = in_order.map(at => {
+// Returns a table of parties, with a column for each of the sites that `sites_of` gives a party.
+fn party_section(
+  title: Str,
+  ground: Campground,
+  parties: [Size],
+  site_headings: [Text],
+  sites_of: fn(Size) -> List<Size>,
+) -> Text {
+  rows = parties.sorted_by(at => move_order(ground, at)).map(at => {
     party = ground.reservations[at]
-    [
-      party.id,
-      date_text(party.arrive),
-      date_text(party.depart),
-      ground.sites[party.site].name,
-      party.guest,
-    ]
+    stay: List<Text> = [party.id, date_text(party.arrive), date_text(party.depart)]
+    stay + sites_of(at).map(site => ground.sites[site].name) + [party.guest]
   })
 
-  headings: List<Text> = ["Reservation", "Arrive", "Depart", "Stays on", "Guest"]
-  section("Moves called off by others' refusals", headings, rows)
+  stay_headings: List<Text> = ["Reservation", "Arrive", "Depart"]
+  section(title, stay_headings + site_headings + ["Guest"], rows)
+}
+
+fn called_off_section(ground: Campground, called_off: [Size]) -> Text {
+  title = "Moves called off by others' refusals"
+  party_section(title, ground, called_off, ["Stays on"], at => [ground.reservations[at].site])
 }
 
 fn move_section(title: Str, ground: Campground, plan: Plan, moved: [Size]) -> Text {
-  in_order = moved.sorted_by(at => move_order(ground, at))
-  rows: List<List<Text>> = in_order.map(at => {
-    party = plan.reservations[at]
-    [
-      party.id,
-      date_text(party.arrive),
-      date_text(party.depart),
-      ground.sites[ground.reservations[at].site].name,
-      ground.sites[party.site].name,
-      party.guest,
-    ]
+  party_section(title, ground, moved, ["From", "To"], at => {
+    [ground.reservations[at].site, plan.reservations[at].site]
   })
-
-  section(title, ["Reservation", "Arrive", "Depart", "From", "To", "Guest"], rows)
 }
 
 fn changes_together(ground: Campground, plan: Plan) -> Text {
@@ -117,20 +130,4 @@ fn changes_by_step(ground: Campground, plan: Plan) -> Text {
   text
     + gap_section("Gaps closed", ground, plan.closed, step_of)
     + gap_section("Gaps created", ground, plan.created, step_of)
-}
-
-pub fn with_plan(
-  ground: Campground,
-  plan: Plan,
-  shows_steps: Bool = false,
-  called_off: [Size] = [],
-) -> Text {
-  parties = plan.moved.size.with_noun("party", "parties")
-  before = plan.remaining.size + plan.closed.size
-  after = plan.remaining.size + plan.created.size
-  changes = if shows_steps { changes_by_step(ground, plan) } else { changes_together(ground, plan) }
-  "Moving {parties} takes the one-night gaps from {before.with_commas()} to {after.with_commas()}.\n"
-    + called_off_section(ground, called_off)
-    + changes
-    + gap_section("Gaps that remain", ground, plan.remaining)
 }

@@ -11,10 +11,16 @@ fn ground_with(take reservations: List<Reservation>) -> Campground {
   }
 }
 
+fn planned(ground: Campground, placement: [Size]) -> Outcome {
+  found = plan.offer(ground, placement) else panic("the test's plan closes a gap")
+  Outcome { verdict: :planned(found), called_off: [] }
+}
+
 test "gaps are listed by night, and then in the order of the file of sites" {
   gaps =
     Set.of([(1, 3), (0, 5), (2, 3), (0, 3), (2, 1)].map(((site, night)) => Gap { site, night }))
-  expect without_plan(ground_with([]), gaps) == """
+  outcome = Outcome { verdict: :unchanged(:no_plan_found, gaps), called_off: [] }
+  expect describe(ground_with([]), outcome, shows_steps: false) == """
     No plan was found that leaves fewer one-night gaps, so the bookings stay as they are.
 
     Gaps that remain (5):
@@ -31,8 +37,7 @@ test "gaps are listed by night, and then in the order of the file of sites" {
 test "moves are listed by arrival, and then in the order of the file of reservations" {
   ground =
     ground_with([stay(0, 20, 22), stay(1, 4, 19), stay(0, 4, 6), stay(0, 1, 3), stay(0, 23, 25)])
-  found = plan.offer(ground, [1, 2, 1, 0, 0]) else panic("that closes both gaps")
-  expect with_plan(ground, found) == """
+  expect describe(ground, planned(ground, [1, 2, 1, 0, 0]), shows_steps: false) == """
     Moving 3 parties takes the one-night gaps from 2 to 0.
 
     Moves, to be made all together (3):
@@ -58,8 +63,7 @@ test "steps are numbered by their first moves, and a step's moves are in the usu
     stay(0, 1, 3),
     stay(0, 23, 25),
   ])
-  found = plan.offer(ground, [1, 1, 2, 1, 0, 0]) else panic("that closes both gaps")
-  expect with_plan(ground, found, shows_steps: true) == """
+  expect describe(ground, planned(ground, [1, 1, 2, 1, 0, 0]), shows_steps: true) == """
     Moving 4 parties takes the one-night gaps from 2 to 0.
 
     Step 1, for 1 gap fewer (3):
@@ -82,7 +86,8 @@ test "steps are numbered by their first moves, and a step's moves are in the usu
 
 test "moves that are called off are in the same order as moves" {
   ground = ground_with([stay(0, 20, 22), stay(1, 4, 19), stay(0, 4, 6)])
-  expect without_moves_left(ground, Set(), [2, 0, 1]) == """
+  outcome = Outcome { verdict: :unchanged(:no_moves_left, Set()), called_off: [2, 0, 1] }
+  expect describe(ground, outcome, shows_steps: false) == """
     No moves are left after the refusals, so the bookings stay as they are.
 
     Moves called off by others' refusals (3):
