@@ -48,11 +48,11 @@ test "a gap is left alone if nobody who arrives within the dates could close it"
   expect Board(ground).parties_beside_gaps() == expected
 }
 
-data Step { sites: List<samples.SmallSite>, from: SmallDay, nights: SmallDay }
+data Rearrangement { sites: List<samples.SmallSite>, from: SmallDay, nights: SmallDay }
 
-test "no step double-books a site or adds to the cost" (
+test "no rearrangement double-books a site or adds to the cost" (
   bookings: [Booking; 12],
-  steps: List<Step>,
+  rearrangements: List<Rearrangement>,
   gap_cost: Nights,
   drawn_today: SmallDay,
 ) {
@@ -63,9 +63,9 @@ test "no step double-books a site or adds to the cost" (
   }
 
   var board = Board(ground), cost = gap_cost * model.gaps(ground.reservations, today).size
-  for step in steps {
-    window = Window { from: step.from, to: step.from + step.nights }
-    sites = Set.of(step.sites.map(site => Size(site))).keys()
+  for asked in rearrangements {
+    window = Window { from: asked.from, to: asked.from + asked.nights }
+    sites = Set.of(asked.sites.map(site => Size(site))).keys()
     is_cheaper = board.rearrange(sites, window, gap_cost)
 
     placed = model.placed(ground, board.placement)

@@ -41,5 +41,5 @@ test "even a plan of random moves is cut down until no move or exchange would he
   }
 
   cut_down(edit board, max_moves)
-  model.expect_no_better_step(ground, board.placement)
+  model.expect_no_move_or_exchange_helps(ground, board.placement)
 }

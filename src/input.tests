@@ -248,7 +248,7 @@ test "a cell is read as just the hookups that its writer meant, or else refused"
 }
 
 // Returns whether each of the two files is refused for having these hookups.
-fn refusals_of(cell: Str) -> List<Bool> {
+fn files_rejected_for(cell: Str) -> List<Bool> {
   quoted = "\"{cell.replace("\"", "\"\"")}\""
   past_stay = "R1,A1,2027-06-01,2027-06-03,0,{quoted},no"  // So its site needn't suit it.
   [site_problems("site,max_length,hookups\nA1,30,{quoted}"), problems_in([past_stay])].map(
@@ -276,17 +276,17 @@ test "a denial beside a hookup is refused, unless a letter touches it" (seed: u6
 
   is_refused = not unicode.is_letter(c)
   for cell in ["{word}{c}sewer", "sewer{c}{word}", "sewer {word}{c}", "{c}{word} sewer"] {
-    expect refusals_of(cell) == [is_refused, is_refused]
+    expect files_rejected_for(cell) == [is_refused, is_refused]
   }
 }
 
 test "a denial is accepted if its cell has no other letter or digit" (seed: u64) {
   word = in_any_case(each(denial_words), seed)
   (before, after) = each(("", ""), (" ", " ; "), ("“", "”"), ("- ", " -"), ("\u{a0}", "…"))
-  expect refusals_of("{before}{word}{after}") == [false, false]
+  expect files_rejected_for("{before}{word}{after}") == [false, false]
 
   other = each("x", "ж", "水", "5", "٥", word)
-  expect refusals_of("{before}{word}{after} {other}") == [true, true]
+  expect files_rejected_for("{before}{word}{after} {other}") == [true, true]
 }
 
 // Writes a table as people might, with its columns in any order and spaces around some cells.

@@ -497,7 +497,7 @@ test "a limit that holds nobody back changes nothing" with scenarios {
 }
 
 // Only the first line counts, since a line of usage would name every option.
-fn expect_refusal(options: Str, named: [Str]) {
+fn expect_usage_error(options: Str, named: [Str]) {
   with_bookings([], () => {
     outcome = run_command("{command} {options}")
     expect outcome.exit_code == 2 and outcome.stdout == ""
@@ -508,11 +508,13 @@ fn expect_refusal(options: Str, named: [Str]) {
 test "a bad date is refused by its option's name" with scenarios {
   option = each("--move-from", "--move-until")
   date = each("2027-02-30", "soon", "")
-  expect_refusal("{option} {date}", [option])
+  expect_usage_error("{option} {date}", [option])
 }
 
 test "dates that are out of order are refused by both names" with scenarios {
-  expect_refusal("--move-from 2027-06-20 --move-until 2027-06-19", ["--move-from", "--move-until"])
+  expect_usage_error("--move-from 2027-06-20 --move-until 2027-06-19", [
+    "--move-from", "--move-until",
+  ])
 }
 
 test "each step has a table, and each gap that's closed names its step" with scenarios {
@@ -683,8 +685,8 @@ test "half of an exchange isn't offered" with scenarios {
 
 test "a bad number of moves is refused by its option's name" with scenarios {
   number = each("-1", "1.5", "1e3", "ten", "")
-  expect_refusal("--max-moves {number}", ["--max-moves"])
-  expect_refusal("--max-moves={number}", ["--max-moves"])
+  expect_usage_error("--max-moves {number}", ["--max-moves"])
+  expect_usage_error("--max-moves={number}", ["--max-moves"])
 }
 
 test "the options work together, among six sites" with scenarios {

@@ -152,7 +152,7 @@ pub fn all_choices(count: Size) -> List<List<Size>> {
 }
 
 // Tries every move of one party, and every exchange of two parties' sites.
-pub fn expect_no_better_step(ground: Campground, placement: [Size]) {
+pub fn expect_no_move_or_exchange_helps(ground: Campground, placement: [Size]) {
   expect is_allowed(ground, placement)
   expect not has_useless_step(ground, placement)
 

@@ -1,6 +1,6 @@
 import random
 import ./campground { Limits, Reservation, Site }
-import ./model { expect_no_better_step }
+import ./model { expect_no_move_or_exchange_helps }
 import ./samples { SmallDay, guaranteed, plain_site, random_ground, stay, with_guests }
 
 type SmallCount = Int where 0 <= it <= 3
@@ -69,7 +69,7 @@ test "a large campground's plan keeps the rules and closes most gaps" {
 
 test "even with no sampling, no move or exchange would improve the plan" {
   ground = random_ground(u64(each(0..20)), 7, 16)
-  expect_no_better_step(ground, best_placement(ground, tries_per_pass: 0))
+  expect_no_move_or_exchange_helps(ground, best_placement(ground, tries_per_pass: 0))
 }
 
 test "no move or exchange would improve the plan, whatever the day" (
@@ -78,7 +78,7 @@ test "no move or exchange would improve the plan, whatever the day" (
   tries_per_pass: SmallCount,
 ) {
   ground = Campground { ..random_ground(seed, 6, 20), today }
-  expect_no_better_step(ground, best_placement(ground, tries_per_pass))
+  expect_no_move_or_exchange_helps(ground, best_placement(ground, tries_per_pass))
 }
 
 test "no move or exchange would improve the plan, however long the stays" (
@@ -87,8 +87,8 @@ test "no move or exchange would improve the plan, however long the stays" (
   tries_per_pass: SmallCount,
 ) {
   ground = samples.ground_with_long_stays(seed, 6 + extra_sites)
-  expect_no_better_step(ground, best_placement(ground, tries_per_pass))
-  expect_no_better_step(ground, search_all_sites(ground, tries_per_pass))
+  expect_no_move_or_exchange_helps(ground, best_placement(ground, tries_per_pass))
+  expect_no_move_or_exchange_helps(ground, search_all_sites(ground, tries_per_pass))
 }
 
 test "an exchange is found however far the other stay runs, in either direction" {
@@ -109,7 +109,7 @@ test "an exchange is found however far the other stay runs, in either direction"
 
 test "a large campground's plan works around guests' bookings in a row" (seed: u64) {
   ground = with_guests(random_ground(seed, 6, 20), seed)
-  expect_no_better_step(ground, best_placement(ground, tries_per_pass: 3))
+  expect_no_move_or_exchange_helps(ground, best_placement(ground, tries_per_pass: 3))
 }
 
 test "a sweep sends back a party that has no reason to move" {
@@ -163,7 +163,7 @@ test "a gap can be filled by a one-night stay from another site" {
 test "a large campground's plan keeps to the dates" (seed: u64, first: SmallDay, days: SmallDay) {
   limits = Limits { move_from: first, move_until: first + days }
   ground = Campground { ..random_ground(seed, 6, 20), limits }
-  expect_no_better_step(ground, best_placement(ground, tries_per_pass: 3))
+  expect_no_move_or_exchange_helps(ground, best_placement(ground, tries_per_pass: 3))
 }
 
 test "a step that saves nothing is dropped, where the sweep alone would keep it" {
@@ -204,7 +204,7 @@ test "no move or exchange would improve a plan within its limit" (
 ) {
   ground =
     limited(each(random_ground(seed, 6, 20), samples.ground_with_long_stays(seed, 9)), max_moves)
-  expect_no_better_step(ground, best_placement(ground, tries_per_pass: 0))
+  expect_no_move_or_exchange_helps(ground, best_placement(ground, tries_per_pass: 0))
 }
 
 // Makes these sites suit nobody who's free to move, by their hookups or their lengths. They may
