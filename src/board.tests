@@ -1,12 +1,8 @@
 import ./model
-import ./samples { Booking, Nights, SmallDay, guaranteed, plain_site, stay }
-
-fn ground_with(take reservations: List<Reservation>) -> Campground {
-  Campground { sites: ["A", "B", "C", "D"].map(name => plain_site(name)), reservations, today: 0 }
-}
+import ./samples { Booking, Nights, SmallDay, guaranteed, plain_ground, stay }
 
 test "a party moves only among the chosen sites, and only from inside the window" {
-  ground = ground_with([guaranteed(0, 1, 3), stay(0, 4, 6)])
+  ground = plain_ground(4, today: 0, [guaranteed(0, 1, 3), stay(0, 4, 6)])
   var board = Board(ground)
   expect not board.rearrange([0, 2], Window { from: 4, to: 5 }, 2)
   expect not board.rearrange([1, 2], all_dates, 2)
@@ -18,15 +14,17 @@ test "a party moves only among the chosen sites, and only from inside the window
 }
 
 test "a gap that would open just outside the window is counted" {
-  ground = ground_with([stay(0, 1, 3), stay(0, 4, 6), stay(1, 7, 9), stay(2, 1, 3)])
+  ground = plain_ground(4, today: 0, [stay(0, 1, 3), stay(0, 4, 6), stay(1, 7, 9), stay(2, 1, 3)])
   var board = Board(ground)
   expect not board.rearrange([0, 1, 2], Window { from: 4, to: 6 }, 2)
   expect board.placement == [0, 0, 1, 2]
 }
 
 test "a party isn't put on a site that doesn't suit it" {
-  var ground =
-    ground_with([guaranteed(0, 1, 3), Reservation { ..stay(0, 4, 6), hookups: ["water"] }])
+  var ground = plain_ground(4, today: 0, [
+    guaranteed(0, 1, 3),
+    Reservation { ..stay(0, 4, 6), hookups: ["water"] },
+  ])
   for site in [0, 3] { ground.sites[site].hookups = ["water"] }
   var board = Board(ground)
   expect board.rearrange([0, 1, 2, 3], all_dates, 2)
@@ -34,14 +32,15 @@ test "a party isn't put on a site that doesn't suit it" {
 }
 
 test "both parties beside a gap are found, if it's tonight or later" {
-  var ground = ground_with([stay(1, 4, 6), stay(0, 1, 3), stay(1, 6, 8), stay(1, 1, 3)])
+  var ground =
+    plain_ground(4, today: 0, [stay(1, 4, 6), stay(0, 1, 3), stay(1, 6, 8), stay(1, 1, 3)])
   ground.today = each(2, 3, 4)
   expected: List<Size> = if ground.today <= 3 { [3, 0] } else { [] }
   expect Board(ground).parties_beside_gaps() == expected
 }
 
 test "a gap is left alone if nobody who arrives within the dates could close it" {
-  var ground = ground_with([stay(0, 2, 5), stay(0, 6, 8)])
+  var ground = plain_ground(4, today: 0, [stay(0, 2, 5), stay(0, 6, 8)])
   day = each(1..9)
   (ground.limits.move_from, ground.limits.move_until) = (day, day)
   expected: List<Size> = if day is 2 | 5 | 6 { [0, 1] } else { [] }
@@ -57,11 +56,8 @@ test "no rearrangement double-books a site or adds to the cost" (
   drawn_today: SmallDay,
 ) {
   today = each(0, drawn_today)
-  ground = Campground {
-    ..ground_with(samples.first_come(bookings.map(booking => booking.reservation()))),
-    today,
-  }
-
+  ground =
+    plain_ground(4, today, samples.first_come(bookings.map(booking => booking.reservation())))
   var board = Board(ground), cost = gap_cost * model.gaps(ground.reservations, today).size
   for asked in rearrangements {
     window = Window { from: asked.from, to: asked.from + asked.nights }
@@ -77,7 +73,7 @@ test "no rearrangement double-books a site or adds to the cost" (
 }
 
 test "three parties that change places for nothing are sent back, and a useful step is kept" {
-  ground = ground_with([
+  ground = plain_ground(4, today: 0, [
     stay(0, 2, 4),
     stay(1, 2, 4),
     stay(2, 2, 4),

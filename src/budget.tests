@@ -1,14 +1,9 @@
 import random
-import ./campground { Campground, Reservation }
 import ./model
-import ./samples { guaranteed, plain_site, random_ground, stay }
-
-fn ground_with(take reservations: List<Reservation>) -> Campground {
-  Campground { sites: [plain_site("A"), plain_site("B")], reservations, today: -1 }
-}
+import ./samples { guaranteed, plain_ground, random_ground, stay }
 
 test "at the limit, a party goes back in exchange for a better move weeks away" {
-  ground = ground_with([
+  ground = plain_ground(2, today: -1, [
     guaranteed(0, 1, 3),
     stay(0, 4, 6),
     guaranteed(1, 41, 43),
@@ -22,7 +17,7 @@ test "at the limit, a party goes back in exchange for a better move weeks away" 
 }
 
 test "a spare move fills a gap with a one-night stay" {
-  ground = ground_with([guaranteed(0, 1, 3), guaranteed(0, 4, 6), stay(1, 3, 4)])
+  ground = plain_ground(2, today: -1, [guaranteed(0, 1, 3), guaranteed(0, 4, 6), stay(1, 3, 4)])
   var board = Board(ground)
   cut_down(edit board, 1)
   expect board.placement == [0, 0, 0]

@@ -1,4 +1,4 @@
-import ./samples { guaranteed, plain_site, stay }
+import ./samples { guaranteed, plain_ground, plain_site, stay }
 
 test "a vehicle may be as long as the site's limit, but no longer" {
   expect plain_site("A").suits(Reservation { ..stay(0, 1, 3), vehicle_length: 30 })
@@ -16,7 +16,7 @@ test "a site needs every hookup that the party does, and may have more" {
 }
 
 fn movable_on_day_10(take reservations: List<Reservation>) -> List<Bool> {
-  Campground { sites: [plain_site("A"), plain_site("B")], reservations, today: 10 }.movable()
+  plain_ground(2, today: 10, reservations).movable()
 }
 
 test "only a party that's due after today, with no guarantee, may move" {

@@ -1,16 +1,10 @@
-import ./campground { Limits, Site }
+import ./campground { Limits }
 import ./model
 import ./search
-import ./samples { guaranteed, plain_site, random_ground, stay, with_guests }
-
-// Returns a campground of three sites, of which the last is for tents, on day 10.
-fn ground_with(take reservations: List<Reservation>) -> Campground {
-  sites: List<Site> = [plain_site("A"), plain_site("B"), Site { ..plain_site("C"), max_length: 0 }]
-  Campground { sites, reservations, today: 10 }
-}
+import ./samples { guaranteed, plain_ground, random_ground, stay, with_guests }
 
 test "a plan that closes a gap is offered" {
-  ground = ground_with([stay(0, 11, 13), stay(0, 14, 16), stay(0, 17, 19)])
+  ground = plain_ground(3, today: 10, [stay(0, 11, 13), stay(0, 14, 16), stay(0, 17, 19)])
   plan = offer(ground, [1, 0, 0]) else panic("that closes a gap")
   expect plan.moved == [0]
   expect plan.reservations.map(party => party.site) == [1, 0, 0]
@@ -20,26 +14,28 @@ test "a plan that closes a gap is offered" {
 }
 
 test "a plan that creates as many gaps as it closes isn't offered" {
-  ground = ground_with([stay(0, 11, 13), stay(0, 14, 16), stay(1, 17, 19)])
+  ground = plain_ground(3, today: 10, [stay(0, 11, 13), stay(0, 14, 16), stay(1, 17, 19)])
   expect offer(ground, [0, 1, 1]) is none
   expect offer(ground, [0, 0, 1]) is none
   expect offer(ground, [0, 0, 0]) is none
 }
 
 test "a plan may create a gap if it closes two" {
-  ground = ground_with([stay(0, 11, 13), stay(0, 14, 16), stay(0, 17, 19), stay(1, 17, 20)])
+  ground =
+    plain_ground(3, today: 10, [stay(0, 11, 13), stay(0, 14, 16), stay(0, 17, 19), stay(1, 17, 20)])
   plan = offer(ground, [0, 1, 0, 1]) else panic("that leaves one gap of two")
   expect plan.closed.size == 2 and plan.created.keys() == [Gap { site: 1, night: 16 }]
 }
 
 test "a proposal that would harm a guest is refused, though it closes a gap" {
-  ground = ground_with([
+  var ground = plain_ground(3, today: 10, [
     stay(0, 10, 13),
     Reservation { ..stay(0, 14, 16), vehicle_length: 20 },
     guaranteed(0, 17, 19),
     stay(1, 15, 16),
   ])
 
+  ground.sites[2].max_length = 0  // This one is for tents.
   expect offer(ground, [2, 0, 0, 1]) fails :fixed_party_moved
   expect offer(ground, [0, 0, 2, 1]) fails :fixed_party_moved
   expect offer(ground, [0, 2, 0, 1]) fails :unsuitable_site
@@ -49,7 +45,7 @@ test "a proposal that would harm a guest is refused, though it closes a gap" {
 }
 
 test "a party may move only if it arrives within the dates, however late it leaves" {
-  var ground = ground_with([stay(0, 9, 13), stay(0, 14, 16)])
+  var ground = plain_ground(3, today: 10, [stay(0, 9, 13), stay(0, 14, 16)])
   ground.limits = each(Limits { move_from: 14, move_until: 14 }, Limits { move_from: 2 })
   expect offer(ground, [0, 1]) is not none
   expect offer(ground, [1, 0]) fails :fixed_party_moved
@@ -83,7 +79,7 @@ test "every proposal for a small campground is judged as a night-by-night count 
 }
 
 test "a plan with a step that saves nothing is refused" {
-  ground = ground_with([stay(0, 9, 13), stay(0, 14, 16), stay(0, 18, 20)])
+  ground = plain_ground(3, today: 10, [stay(0, 9, 13), stay(0, 14, 16), stay(0, 18, 20)])
   expect offer(ground, [0, 1, 1]) fails :useless_step
 }
 

@@ -1,11 +1,7 @@
 import random
 import ./model
-import ./samples { guaranteed, plain_site, random_ground, stay }
+import ./samples { guaranteed, plain_ground, random_ground, stay }
 import ./search
-
-fn ground_with(take reservations: List<Reservation>) -> Campground {
-  Campground { sites: ["A", "B", "C", "D"].map(name => plain_site(name)), reservations, today: -1 }
-}
 
 // The refusers are positions in the reservations.
 fn left_of(ground: Campground, placement: [Size], refusers: [Size]) -> List<Size> {
@@ -15,7 +11,7 @@ fn left_of(ground: Campground, placement: [Size], refusers: [Size]) -> List<Size
 
 test "a refusal holds back the whole chain behind it, and nobody ahead of it" {
   // Each of the first three parties is beside a gap, and takes the next one's site.
-  ground = ground_with([
+  ground = plain_ground(4, today: -1, [
     stay(0, 4, 6),
     stay(1, 4, 6),
     stay(2, 5, 7),
@@ -30,7 +26,7 @@ test "a refusal holds back the whole chain behind it, and nobody ahead of it" {
 }
 
 test "a long stay holds back everyone on its nights, but not one who comes as it leaves" {
-  ground = ground_with([
+  ground = plain_ground(4, today: -1, [
     stay(0, 1, 20),
     stay(1, 2, 4),
     stay(1, 5, 7),
@@ -44,7 +40,7 @@ test "a long stay holds back everyone on its nights, but not one who comes as it
 
 test "a move that only made room is dropped, unless its step still saves a gap" {
   // The second party makes room for the first, and the third closes a gap of its own.
-  ground = ground_with([
+  ground = plain_ground(4, today: -1, [
     stay(0, 4, 6),
     stay(1, 4, 6),
     stay(1, 6, 8),
@@ -58,7 +54,7 @@ test "a move that only made room is dropped, unless its step still saves a gap" 
 
 test "a move that would now open a gap is dropped, though the rest would make up for it" {
   // The second party makes room for the first, but alone it leaves a night empty behind it.
-  ground = ground_with([
+  ground = plain_ground(4, today: -1, [
     stay(0, 4, 5),
     stay(1, 4, 5),
     stay(0, 23, 25),

@@ -1,14 +1,11 @@
-import ./campground { Reservation }
+// Day 0 is 1970-01-01.
 import ./plan
-import ./samples { plain_site, stay }
+import ./samples { plain_ground, stay }
 
-// The sites aren't in the order of their names. Day 0 is 1970-01-01.
-fn ground_with(take reservations: List<Reservation>) -> Campground {
-  Campground {
-    sites: ["Pine", "Ash", "Oak"].map(name => plain_site(name)),
-    reservations,
-    today: -1,
-  }
+// Gives three sites names that aren't in alphabetical order.
+fn with_site_names(take ground: Campground) -> Campground {
+  for at, name in ["Pine", "Ash", "Oak"] { ground.sites[at].name = name }
+  ground
 }
 
 fn planned(ground: Campground, placement: [Size]) -> Outcome {
@@ -20,7 +17,8 @@ test "gaps are listed by night, and then in the order of the file of sites" {
   gaps =
     Set.of([(1, 3), (0, 5), (2, 3), (0, 3), (2, 1)].map(((site, night)) => Gap { site, night }))
   outcome = Outcome { verdict: :unchanged(:no_plan_found, gaps), called_off: [] }
-  expect describe(ground_with([]), outcome, shows_steps: false) == """
+  ground = with_site_names(plain_ground(3, today: -1, []))
+  expect describe(ground, outcome, shows_steps: false) == """
     No plan was found that leaves fewer one-night gaps, so the bookings stay as they are.
 
     Gaps that remain (5):
@@ -35,8 +33,13 @@ test "gaps are listed by night, and then in the order of the file of sites" {
 }
 
 test "moves are listed by arrival, and then in the order of the file of reservations" {
-  ground =
-    ground_with([stay(0, 20, 22), stay(1, 4, 19), stay(0, 4, 6), stay(0, 1, 3), stay(0, 23, 25)])
+  ground = with_site_names(plain_ground(3, today: -1, [
+    stay(0, 20, 22),
+    stay(1, 4, 19),
+    stay(0, 4, 6),
+    stay(0, 1, 3),
+    stay(0, 23, 25),
+  ]))
   expect describe(ground, planned(ground, [1, 2, 1, 0, 0]), shows_steps: false) == """
     Moving 3 parties takes the one-night gaps from 2 to 0.
 
@@ -55,14 +58,14 @@ test "moves are listed by arrival, and then in the order of the file of reservat
 }
 
 test "steps are numbered by their first moves, and a step's moves are in the usual order" {
-  ground = ground_with([
+  ground = with_site_names(plain_ground(3, today: -1, [
     stay(0, 20, 22),
     stay(0, 7, 9),
     stay(1, 4, 5),
     stay(0, 4, 7),
     stay(0, 1, 3),
     stay(0, 23, 25),
-  ])
+  ]))
   expect describe(ground, planned(ground, [1, 1, 2, 1, 0, 0]), shows_steps: true) == """
     Moving 4 parties takes the one-night gaps from 2 to 0.
 
@@ -85,7 +88,8 @@ test "steps are numbered by their first moves, and a step's moves are in the usu
 }
 
 test "moves that are called off are in the same order as moves" {
-  ground = ground_with([stay(0, 20, 22), stay(1, 4, 19), stay(0, 4, 6)])
+  ground =
+    with_site_names(plain_ground(3, today: -1, [stay(0, 20, 22), stay(1, 4, 19), stay(0, 4, 6)]))
   outcome = Outcome { verdict: :unchanged(:no_moves_left, Set()), called_off: [2, 0, 1] }
   expect describe(ground, outcome, shows_steps: false) == """
     No moves are left after the refusals, so the bookings stay as they are.

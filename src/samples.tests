@@ -5,6 +5,19 @@ import ./model
 
 pub fn plain_site(name: Str) -> Site { Site { name, max_length: 30, hookups: [] } }
 
+// Returns a campground whose sites are alike, and are named by their positions.
+pub fn plain_ground(
+  site_count: Size,
+  today: Day,
+  take reservations: List<Reservation>,
+) -> Campground {
+  Campground {
+    sites: List.filled_by(site_count, site => plain_site("{site}")),
+    reservations,
+    today,
+  }
+}
+
 // Returns a reservation that any site suits, and that isn't guaranteed.
 pub fn stay(site: Size, arrive: Day, depart: Day) -> Reservation {
   Reservation {

@@ -1,7 +1,9 @@
 import random
 import ./campground { Limits, Reservation, Site }
 import ./model { expect_no_move_or_exchange_helps }
-import ./samples { SmallDay, guaranteed, plain_site, random_ground, stay, with_guests }
+import ./samples {
+  SmallDay, guaranteed, plain_ground, plain_site, random_ground, stay, with_guests,
+}
 
 type SmallCount = Int where 0 <= it <= 3
 
@@ -25,7 +27,7 @@ test "a gap is worth closing however many parties that moves" {
   for day in 4..4 + party_count by 2 { reservations.push(stay(0, day, day + 2)) }
   for day in 5..5 + party_count by 2 { reservations.push(stay(1, day, day + 2)) }
 
-  ground = Campground { sites: [plain_site("A"), plain_site("B")], reservations, today: -1 }
+  ground = plain_ground(2, today: -1, reservations)
   expect model.score(ground, best_placement(ground)) == (0, party_count)
 }
 
@@ -113,12 +115,7 @@ test "a large campground's plan works around guests' bookings in a row" (seed: u
 }
 
 test "a sweep sends back a party that has no reason to move" {
-  ground = Campground {
-    sites: [plain_site("A"), plain_site("B")],
-    reservations: [stay(0, 1, 3), stay(0, 4, 6)],
-    today: 0,
-  }
-
+  ground = plain_ground(2, today: 0, [stay(0, 1, 3), stay(0, 4, 6)])
   var board = Board(ground)
   expect sweep(edit board, 2) and board.moved_parties().size == 1
 
@@ -143,21 +140,15 @@ test "the sweep is repeated until it gains nothing" {
 }
 
 test "tomorrow's arrival is moved to a site that's taken tonight" {
-  sites = List.filled_by(each(2, 30), number => plain_site("{number}"))
-  reservations: List<Reservation> = [stay(0, 1, 3), stay(1, 0, 1)]
-  expect best_placement(Campground { sites, reservations, today: 0 }, tries_per_pass: 0) == [1, 1]
+  ground = plain_ground(each(2, 30), today: 0, [stay(0, 1, 3), stay(1, 0, 1)])
+  expect best_placement(ground, tries_per_pass: 0) == [1, 1]
 }
 
 test "a gap can be filled by a one-night stay from another site" {
-  sites = List.filled_by(30, number => plain_site("{number}"))
   (site, other) = each((0, 17), (17, 0), (0, 29))
-  reservations: List<Reservation> = [
-    guaranteed(site, 1, 3),
-    guaranteed(site, 4, 6),
-    stay(other, 3, 4),
-  ]
-  expect best_placement(Campground { sites, reservations, today: 0 }, tries_per_pass: 0)
-    == [site, site, site]
+  ground =
+    plain_ground(30, today: 0, [guaranteed(site, 1, 3), guaranteed(site, 4, 6), stay(other, 3, 4)])
+  expect best_placement(ground, tries_per_pass: 0) == [site, site, site]
 }
 
 test "a large campground's plan keeps to the dates" (seed: u64, first: SmallDay, days: SmallDay) {
