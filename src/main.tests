@@ -1,50 +1,58 @@
 // These tests run the real main on a simulated machine.
 import random
-import server/scenarios { CommandResult, run_command, start_command, write_file }
+import server/scenarios { CommandResult, run_command, start_command }
+import ./end_to_end/fixtures {
+  alike_sites, booking_file, exchange, header, lone_stay, mixed_sites, one_gap, two_steps,
+}
 import ./samples
 
-const sites = "site,max_length,hookups\nA1,40,water power sewer\nA2,30,water power\n"
-const header = "id,guest,site,arrive,depart,vehicle_length,hookups,guaranteed\n"
 const command = "sites.csv bookings.csv --today 2027-06-10"
 
-// Runs a test's commands on a machine that has two sites and these reservations.
-fn with_bookings(rows: [Str], scene: fn()) {
-  scenarios.run(main, autostart: false, files: [("sites.csv", sites)], () => {
-    write_file("bookings.csv", header + rows.join("\n"))
-    scene()
-  })
+// Runs a test's commands on a machine that has these two files.
+fn with_files(sites: [u8], bookings: [u8], scene: fn()) {
+  scenarios.run(
+    main,
+    autostart: false,
+    files: [("sites.csv", sites), ("bookings.csv", bookings)],
+    scene,
+  )
+}
+
+pub fn run_on_files(sites: [u8], bookings: [u8], options: Str = "") -> CommandResult {
+  var ran = CommandResult {}
+  with_files(sites, bookings, () => { ran = run_command("{command} {options}") })
+  ran
+}
+
+// The rows of bookings get the usual header.
+pub fn run_on(sites: Str, rows: [Str], options: Str = "") -> CommandResult {
+  run_on_files(sites, booking_file(rows), options)
+}
+
+pub fn expect_report(sites: Str, rows: [Str], expected: Str, options: Str = "") {
+  expect run_on(sites, rows, options) == CommandResult { stdout: expected }
 }
 
 test "a campground with no bookings has no gaps" with scenarios {
-  with_bookings([], () => {
-    expect run_command(command) == CommandResult {
-      stdout: "There are no one-night gaps, so the bookings stay as they are.\n",
-    }
-  })
+  expect_report(mixed_sites, [], "There are no one-night gaps, so the bookings stay as they are.\n")
 }
 
 test "gaps that can't be closed are listed by date" with scenarios {
-  with_bookings(
-    [
-      "R1,Ann,A1,2027-06-12,2027-06-14,35,sewer,no",
-      "R2,Bo,A1,2027-06-15,2027-06-17,20,,yes",
-      "R3,Cy,A2,2027-06-08,2027-06-10,20,,no",
-      "R4,Di,A2,2027-06-11,2027-06-13,20,,yes",
-    ],
-    () => {
-      expect run_command(command) == CommandResult {
-        stdout: """
-          No plan was found that leaves fewer one-night gaps, so the bookings stay as they are.
+  rows = [
+    "R1,Ann,A1,2027-06-12,2027-06-14,35,sewer,no",
+    "R2,Bo,A1,2027-06-15,2027-06-17,20,,yes",
+    "R3,Cy,A2,2027-06-08,2027-06-10,20,,no",
+    "R4,Di,A2,2027-06-11,2027-06-13,20,,yes",
+  ]
+  expect_report(mixed_sites, rows, """
+    No plan was found that leaves fewer one-night gaps, so the bookings stay as they are.
 
-          Gaps that remain (2):
-            Night       Site
-            2027-06-10  A2
-            2027-06-14  A1
+    Gaps that remain (2):
+      Night       Site
+      2027-06-10  A2
+      2027-06-14  A1
 
-          """,
-      }
-    },
-  )
+    """)
 }
 
 test "a plan shows its moves, and the gaps that it closes, creates and leaves" with scenarios {
@@ -55,54 +63,45 @@ test "a plan shows its moves, and the gaps that it closes, creates and leaves" w
     "R4,Di,A1,2027-06-20,2027-06-22,20,sewer,no",
     "R5,Ed,A2,2027-06-17,2027-06-20,20,,yes",
   ]
-  with_bookings(rows, () => {
-    expect run_command(command) == CommandResult {
-      stdout: """
-        Moving 1 party takes the one-night gaps from 3 to 2.
+  expect_report(mixed_sites, rows, """
+    Moving 1 party takes the one-night gaps from 3 to 2.
 
-        Moves, to be made all together (1):
-          Reservation  Arrive      Depart      From  To  Guest
-          R2           2027-06-14  2027-06-16  A1    A2  Bo
+    Moves, to be made all together (1):
+      Reservation  Arrive      Depart      From  To  Guest
+      R2           2027-06-14  2027-06-16  A1    A2  Bo
 
-        Gaps closed (2):
-          Night       Site
-          2027-06-13  A1
-          2027-06-16  A1
+    Gaps closed (2):
+      Night       Site
+      2027-06-13  A1
+      2027-06-16  A1
 
-        Gaps created (1):
-          Night       Site
-          2027-06-16  A2
+    Gaps created (1):
+      Night       Site
+      2027-06-16  A2
 
-        Gaps that remain (1):
-          Night       Site
-          2027-06-19  A1
+    Gaps that remain (1):
+      Night       Site
+      2027-06-19  A1
 
-        """,
-    }
-  })
+    """)
 }
 
-const alike_sites = "site,max_length,hookups\nA1,40,\nA2,40,\n"
-
-fn expect_report(site_file: Str, rows: [Str], expected: Str, options: Str = "") {
-  with_bookings(rows, () => {
-    write_file("sites.csv", site_file)
-    expect run_command("{command} {options}") == CommandResult { stdout: expected }
-  })
+// The gap closes only if the second booking moves.
+fn extended_stay(first_name: Str, second_name: Str, neighbor: Str = "Bo Diaz") -> List<Text> {
+  [
+    "R1,{first_name},A1,2027-06-08,2027-06-13,20,,no",
+    "R2,{second_name},A1,2027-06-13,2027-06-15,20,,no",
+    "R3,{neighbor},A1,2027-06-16,2027-06-18,20,,yes",
+  ]
 }
 
 test "a guest who extends a stay isn't moved halfway" with scenarios {
-  rows = [
-    "R1,Ann Lee,A1,2027-06-08,2027-06-12,20,,no",
-    "R2,Ann Lee,A1,2027-06-12,2027-06-14,20,,no",
-    "R3,Bo Diaz,A1,2027-06-15,2027-06-18,20,,yes",
-  ]
-  expect_report(alike_sites, rows, """
+  expect_report(alike_sites, extended_stay("Ann Lee", "Ann Lee"), """
     No plan was found that leaves fewer one-night gaps, so the bookings stay as they are.
 
     Gaps that remain (1):
       Night       Site
-      2027-06-14  A1
+      2027-06-15  A1
 
     """)
 }
@@ -135,13 +134,8 @@ test "a guest's name matches in any case, and a blank one matches nothing" with 
 }
 
 test "a Turkish name matches its capitals" with scenarios {
-  rows = [
-    "R1,İPEK YILMAZ,A1,2027-06-08,2027-06-13,20,,no",
-    "R2,ipek Yılmaz,A1,2027-06-13,2027-06-15,20,,no",
-    "R3,Bo Diaz,A1,2027-06-16,2027-06-18,20,,yes",
-  ]
   site_file = "site,max_length,hookups\nA1,40,non-potable north-tap volcano\nA2,40,none\n"
-  expect_report(site_file, rows, """
+  expect_report(site_file, extended_stay("İPEK YILMAZ", "ipek Yılmaz"), """
     No plan was found that leaves fewer one-night gaps, so the bookings stay as they are.
 
     Gaps that remain (1):
@@ -182,11 +176,7 @@ fn expect_report_among_six(rows: [Str], expected: Str, options: Str = "") {
 }
 
 test "a swap with a month's stay is found among six sites" with scenarios {
-  rows = [
-    "R1,Ann Lee,A1,2027-06-08,2027-06-13,20,,no",
-    "R2,Bo Diaz,A1,2027-06-14,2027-06-17,20,,no",
-    "R3,Cy Park,A2,2027-06-13,2027-07-13,20,,no",
-  ]
+  rows = one_gap() + ["R3,Cy Park,A2,2027-06-13,2027-07-13,20,,no"]
   expect_report_among_six(rows, """
     Moving 2 parties takes the one-night gaps from 1 to 0.
 
@@ -205,194 +195,160 @@ test "a swap with a month's stay is found among six sites" with scenarios {
 const example_sites: [u8] = embed "../example/sites.csv"
 const example_bookings: [u8] = embed "../example/reservations.csv"
 
+fn expect_example(options: Str, expected: Str) {
+  expect run_on_files(example_sites, example_bookings, options)
+    == CommandResult { stdout: expected }
+}
+
 test "the example gets the plan that README.md shows" with scenarios {
-  with_bookings([], () => {
-    write_file("sites.csv", example_sites)
-    write_file("bookings.csv", example_bookings)
-    expect run_command(command) == CommandResult {
-      stdout: """
-        Moving 2 parties takes the one-night gaps from 5 to 3.
+  expect_example(
+    "",
+    """
+      Moving 2 parties takes the one-night gaps from 5 to 3.
 
-        Moves, to be made all together (2):
-          Reservation  Arrive      Depart      From  To  Guest
-          R2           2027-06-14  2027-06-17  A1    A2  Bo Diaz
-          R4           2027-06-15  2027-06-18  A2    A1  Di Shah
+      Moves, to be made all together (2):
+        Reservation  Arrive      Depart      From  To  Guest
+        R2           2027-06-14  2027-06-17  A1    A2  Bo Diaz
+        R4           2027-06-15  2027-06-18  A2    A1  Di Shah
 
-        Gaps closed (2):
-          Night       Site
-          2027-06-13  A1
-          2027-06-14  A2
+      Gaps closed (2):
+        Night       Site
+        2027-06-13  A1
+        2027-06-14  A2
 
-        Gaps that remain (3):
-          Night       Site
-          2027-06-10  A2
-          2027-06-10  T1
-          2027-06-13  T1
+      Gaps that remain (3):
+        Night       Site
+        2027-06-10  A2
+        2027-06-10  T1
+        2027-06-13  T1
 
-        """,
-    }
-  })
+      """,
+  )
 }
 
 test "the example gets the steps that README.md shows" with scenarios {
-  with_bookings([], () => {
-    write_file("sites.csv", example_sites)
-    write_file("bookings.csv", example_bookings)
-    expect run_command("{command} --move-until 2027-07-10 --max-moves 20 --steps")
-      == CommandResult {
-        stdout: """
-          Moving 2 parties takes the one-night gaps from 5 to 3.
+  expect_example(
+    "--move-until 2027-07-10 --max-moves 20 --steps",
+    """
+      Moving 2 parties takes the one-night gaps from 5 to 3.
 
-          Step 1, for 2 gaps fewer (2):
-            Reservation  Arrive      Depart      From  To  Guest
-            R2           2027-06-14  2027-06-17  A1    A2  Bo Diaz
-            R4           2027-06-15  2027-06-18  A2    A1  Di Shah
+      Step 1, for 2 gaps fewer (2):
+        Reservation  Arrive      Depart      From  To  Guest
+        R2           2027-06-14  2027-06-17  A1    A2  Bo Diaz
+        R4           2027-06-15  2027-06-18  A2    A1  Di Shah
 
-          Gaps closed (2):
-            Night       Site  Step
-            2027-06-13  A1    1
-            2027-06-14  A2    1
+      Gaps closed (2):
+        Night       Site  Step
+        2027-06-13  A1    1
+        2027-06-14  A2    1
 
-          Gaps that remain (3):
-            Night       Site
-            2027-06-10  A2
-            2027-06-10  T1
-            2027-06-13  T1
+      Gaps that remain (3):
+        Night       Site
+        2027-06-10  A2
+        2027-06-10  T1
+        2027-06-13  T1
 
-          """,
-      }
-  })
+      """,
+  )
 }
 
 test "the example gets what README.md shows for a refusal" with scenarios {
-  with_bookings([], () => {
-    write_file("sites.csv", example_sites)
-    write_file("bookings.csv", example_bookings)
-    expect run_command("{command} --refused R2") == CommandResult {
-      stdout: """
-        No moves are left after the refusals, so the bookings stay as they are.
+  expect_example(
+    "--refused R2",
+    """
+      No moves are left after the refusals, so the bookings stay as they are.
 
-        Moves called off by others' refusals (1):
-          Reservation  Arrive      Depart      Stays on  Guest
-          R4           2027-06-15  2027-06-18  A2        Di Shah
+      Moves called off by others' refusals (1):
+        Reservation  Arrive      Depart      Stays on  Guest
+        R4           2027-06-15  2027-06-18  A2        Di Shah
 
-        Gaps that remain (5):
-          Night       Site
-          2027-06-10  A2
-          2027-06-10  T1
-          2027-06-13  A1
-          2027-06-13  T1
-          2027-06-14  A2
+      Gaps that remain (5):
+        Night       Site
+        2027-06-10  A2
+        2027-06-10  T1
+        2027-06-13  A1
+        2027-06-13  T1
+        2027-06-14  A2
 
-        """,
-    }
-  })
+      """,
+  )
 }
 
 test "dates at the end of the calendar, and a stay of thousands of years" with scenarios {
   rows = ["R1,Ann,A1,2020-01-01,9999-12-28,0,,no", "R2,Bo,A1,9999-12-29,9999-12-31,0,,no"]
-  with_bookings(rows, () => {
-    output = run_command(command).stdout
-    expect output.starts_with("Moving 1 party takes the one-night gaps from 1 to 0.")
-    expect output.contains("R2           9999-12-29  9999-12-31  A1    A2  Bo")
-  })
+  output = run_on(mixed_sites, rows).stdout
+  expect output.starts_with("Moving 1 party takes the one-night gaps from 1 to 0.")
+  expect output.contains("R2           9999-12-29  9999-12-31  A1    A2  Bo")
 }
 
 test "a guest's name can't send codes to the terminal" with scenarios {
-  rows = ["R1,Ann,A1,2027-06-09,2027-06-13,0,,no", "R2,B\u{1b}[2Jo,A1,2027-06-14,2027-06-16,0,,no"]
-  with_bookings(rows, () => { expect run_command(command).stdout.contains("B\u{fffd}[2Jo") })
+  expect run_on(mixed_sites, one_gap(guest: "B\u{1b}[2Jo")).stdout.contains("B\u{fffd}[2Jo")
+}
+
+fn mistake(message: Str) -> CommandResult {
+  CommandResult { exit_code: 1, stderr: "gapcloser: {message}\n" }
 }
 
 test "a mistake in either file is reported with its line, and exit code 1" with scenarios {
-  with_bookings(["R1,Ann,Z\u{1b}9,2027-06-12,2027-06-14,0,,no"], () => {
-    expect run_command(command) == CommandResult {
-      exit_code: 1,
-      stderr: "gapcloser: bookings.csv, line 2: site Z\\x1b9 isn't in the file of sites\n",
-    }
-
-    write_file("sites.csv", "site,hookups\n")
-    expect run_command(command) == CommandResult {
-      exit_code: 1,
-      stderr: "gapcloser: sites.csv, line 1: there's no column named max_length\n",
-    }
-  })
+  rows = lone_stay("Z\u{1b}9")
+  expect run_on(mixed_sites, rows)
+    == mistake("bookings.csv, line 2: site Z\\x1b9 isn't in the file of sites")
+  expect run_on("site,hookups\n", rows)
+    == mistake("sites.csv, line 1: there's no column named max_length")
 }
 
 test "a party that needs a sewer isn't sent to a site that says it has none" with scenarios {
-  rows = ["R1,Ann,A1,2027-06-09,2027-06-13,0,,no", "R2,Bo,A1,2027-06-14,2027-06-16,0,sewer,no"]
-  with_bookings(rows, () => {
-    write_file("sites.csv", "site,max_length,hookups\nA1,40,sewer\nA2,40,\"water, no sewer\"\n")
-    expect run_command(command) == CommandResult {
-      exit_code: 1,
-      stderr: "gapcloser: sites.csv, line 3: hookups: can't say what's missing, so leave that out\n",
-    }
-  })
+  sites = "site,max_length,hookups\nA1,40,sewer\nA2,40,\"water, no sewer\"\n"
+  expect run_on(sites, one_gap(hookups: "sewer"))
+    == mistake("sites.csv, line 3: hookups: can't say what's missing, so leave that out")
 }
 
 test "a site that says it has no sewer is refused, whatever is beside the denial" with scenarios {
   cell = each("no\u{a0}water or sewer", "“no” sewer", "sewer no…", "sewer no/water yes")
-  rows = [
-    "R1,Ann Lee,A1,2027-06-08,2027-06-13,20,,no",
-    "R2,Bo Diaz,A1,2027-06-14,2027-06-17,24,sewer,no",
-  ]
-  with_bookings(rows, () => {
-    write_file("sites.csv", "site,max_length,hookups\nA1,40,power sewer water\nA2,40,{cell}\n")
-    expect run_command(command) == CommandResult {
-      exit_code: 1,
-      stderr: "gapcloser: sites.csv, line 3: hookups: can't say what's missing, so leave that out\n",
-    }
-  })
+  sites = "site,max_length,hookups\nA1,40,power sewer water\nA2,40,{cell}\n"
+  expect run_on(sites, one_gap(hookups: "sewer"))
+    == mistake("sites.csv, line 3: hookups: can't say what's missing, so leave that out")
 }
 
 test "ditto marks that would hide a booking are refused" with scenarios {
-  rows = [
-    "R1,Ann Lee,A1,2027-06-08,2027-06-13,20,,no",
-    "R2,Bo Diaz,A1,2027-06-14,2027-06-17,20,,no",
+  rows = one_gap() + [
     "R3,\",A2,2027-06-14,2027-06-17,20,,yes",
     "R4,\",A2,2027-06-25,2027-06-28,20,,yes",
   ]
-  with_bookings(rows, () => {
-    expect run_command(command) == CommandResult {
-      exit_code: 1,
-      stderr: "gapcloser: bookings.csv, line 4: a quoted cell spans lines and could hide a row, so"
-        + " remove the stray quote marks, or put the cell on one line\n",
-    }
-  })
+  message = "bookings.csv, line 4: a quoted cell spans lines and could hide a row, so remove the"
+    + " stray quote marks, or put the cell on one line"
+  expect run_on(mixed_sites, rows) == mistake(message)
 }
 
 test "a note may span lines if it has fewer commas than the header" with scenarios {
-  with_bookings([], () => {
-    bookings = """
-      id,guest,site,arrive,depart,vehicle_length,hookups,guaranteed,notes
-      R1,Ann Lee,A1,2027-06-08,2027-06-13,20,,no,"Bringing a dog, a cat, bikes, a canoe,
-      chairs, a grill, a hammock, a tarp"
-      R2,Bo Diaz,A1,2027-06-14,2027-06-17,20,,no,
-      """
-    write_file("bookings.csv", bookings)
-    expect run_command(command) == CommandResult {
-      stdout: """
-        Moving 1 party takes the one-night gaps from 1 to 0.
+  bookings = """
+    id,guest,site,arrive,depart,vehicle_length,hookups,guaranteed,notes
+    R1,Ann Lee,A1,2027-06-08,2027-06-13,20,,no,"Bringing a dog, a cat, bikes, a canoe,
+    chairs, a grill, a hammock, a tarp"
+    R2,Bo Diaz,A1,2027-06-14,2027-06-17,20,,no,
+    """
+  expect run_on_files(mixed_sites, bookings) == CommandResult {
+    stdout: """
+      Moving 1 party takes the one-night gaps from 1 to 0.
 
-        Moves, to be made all together (1):
-          Reservation  Arrive      Depart      From  To  Guest
-          R2           2027-06-14  2027-06-17  A1    A2  Bo Diaz
+      Moves, to be made all together (1):
+        Reservation  Arrive      Depart      From  To  Guest
+        R2           2027-06-14  2027-06-17  A1    A2  Bo Diaz
 
-        Gaps closed (1):
-          Night       Site
-          2027-06-13  A1
+      Gaps closed (1):
+        Night       Site
+        2027-06-13  A1
 
-        """,
-    }
+      """,
+  }
 
-    write_file("bookings.csv", bookings.replace("a tarp", "a tarp, wood"))
-    outcome = run_command(command)
-    expect outcome.exit_code == 1 and outcome.stdout == ""
-    expect outcome.stderr.starts_with("gapcloser: bookings.csv, line 2: a quoted cell spans lines")
-  })
+  outcome = run_on_files(mixed_sites, bookings.replace("a tarp", "a tarp, wood"))
+  expect outcome.exit_code == 1 and outcome.stdout == ""
+  expect outcome.stderr.starts_with("gapcloser: bookings.csv, line 2: a quoted cell spans lines")
 }
 
 test "a missing file or a bad command line has exit code 2" with scenarios {
-  with_bookings([], () => {
+  with_files(mixed_sites, header, () => {
     expect run_command("sites.csv x --today 2027-06-10")
       == CommandResult { exit_code: 2, stderr: "gapcloser: \"x\": no such file or folder\n" }
     expect run_command("sites.csv bookings.csv").exit_code == 2
@@ -402,21 +358,14 @@ test "a missing file or a bad command line has exit code 2" with scenarios {
 }
 
 test "a file that isn't UTF-8 has exit code 2" with scenarios {
-  with_bookings([], () => {
-    write_file("bookings.csv", concat([
-      header,
-      "R1,Jos",
-      [0xe9],
-      ",A1,2027-06-11,2027-06-13,0,,no",
-    ]))
-    outcome = run_command(command)
-    expect outcome.exit_code == 2 and outcome.stdout == ""
-    expect outcome.stderr.starts_with("gapcloser: \"bookings.csv\": ")
-  })
+  bookings = concat([header, "R1,Jos", [0xe9], ",A1,2027-06-11,2027-06-13,0,,no"])
+  outcome = run_on_files(mixed_sites, bookings)
+  expect outcome.exit_code == 2 and outcome.stdout == ""
+  expect outcome.stderr.starts_with("gapcloser: \"bookings.csv\": ")
 }
 
 test "a reader that goes away ends the tool with 141" with scenarios {
-  with_bookings([], () => {
+  with_files(mixed_sites, header, () => {
     process = start_command(command)
     process.close_output()
     expect process.wait_for_exit(1m) == 141
@@ -464,22 +413,16 @@ test "a report with no plan says if there were limits, unless there are no gaps"
     "--move-until 2020-01-01",
     "--max-moves 0",
   )
-  rows = ["R1,Ann,A1,2027-06-09,2027-06-13,0,,no", "R2,Bo,A1,2027-06-14,2027-06-16,0,,no"]
-  with_bookings(rows, () => {
-    expect run_command("{command} {limit}") == CommandResult {
-      stdout: """
-        No plan was found within the limits, so the bookings stay as they are.
+  expected = """
+    No plan was found within the limits, so the bookings stay as they are.
 
-        Gaps that remain (1):
-          Night       Site
-          2027-06-13  A1
+    Gaps that remain (1):
+      Night       Site
+      2027-06-13  A1
 
-        """,
-    }
-
-    write_file("bookings.csv", header)
-    expect run_command("{command} {limit}") == run_command(command)
-  })
+    """
+  expect_report(mixed_sites, one_gap(), expected, limit)
+  expect run_on(mixed_sites, [], limit) == run_on(mixed_sites, [])
 }
 
 test "a limit that holds nobody back changes nothing" with scenarios {
@@ -490,19 +433,14 @@ test "a limit that holds nobody back changes nothing" with scenarios {
     "--max-moves 9223372036854775807",
     "--max-moves 100000000000000000000",
   )
-  rows = ["R1,Ann,A1,2027-06-09,2027-06-13,0,,no", "R2,Bo,A1,2027-06-14,2027-06-16,0,,no"]
-  with_bookings(rows, () => {
-    expect run_command("{command} {limit}") == run_command(command)
-  })
+  expect run_on(mixed_sites, one_gap(), limit) == run_on(mixed_sites, one_gap())
 }
 
 // Only the first line counts, since a line of usage would name every option.
 fn expect_usage_error(options: Str, named: [Str]) {
-  with_bookings([], () => {
-    outcome = run_command("{command} {options}")
-    expect outcome.exit_code == 2 and outcome.stdout == ""
-    for name in named { expect outcome.stderr.lines()[0].contains(name) }
-  })
+  outcome = run_on(mixed_sites, [], options)
+  expect outcome.exit_code == 2 and outcome.stdout == ""
+  for name in named { expect outcome.stderr.lines()[0].contains(name) }
 }
 
 test "a bad date is refused by its option's name" with scenarios {
@@ -518,16 +456,6 @@ test "dates that are out of order are refused by both names" with scenarios {
 }
 
 test "each step has a table, and each gap that's closed names its step" with scenarios {
-  rows = [
-    "R1,Ann Lee,A1,2027-06-08,2027-06-13,20,,no",
-    "R2,Bo Diaz,A1,2027-06-14,2027-06-17,20,,no",
-    "R3,Cy Park,A2,2027-06-09,2027-06-14,20,,no",
-    "R4,Di Shah,A2,2027-06-15,2027-06-18,20,,no",
-    "R5,Ed Novak,A1,2027-06-22,2027-06-24,20,,yes",
-    "R6,Flo Okoye,A1,2027-06-25,2027-06-27,20,,no",
-    "R7,Gus Hart,A1,2027-07-02,2027-07-04,20,,yes",
-    "R8,Hal Ito,A1,2027-07-05,2027-07-07,20,,yes",
-  ]
   expected = """
     Moving 3 parties takes the one-night gaps from 4 to 1.
 
@@ -551,7 +479,7 @@ test "each step has a table, and each gap that's closed names its step" with sce
       2027-07-04  A1
 
     """
-  expect_report(alike_sites, rows, expected, "--steps")
+  expect_report(alike_sites, two_steps, expected, "--steps")
 }
 
 test "moves with one night between them are one step, and with two they're separate"
@@ -629,10 +557,8 @@ test "a step's title counts the gaps that it creates against it" with scenarios 
 }
 
 test "steps aren't a limit, so a report with no plan is the same with them" with scenarios {
-  rows = ["R1,Ann,A1,2027-06-09,2027-06-13,0,,no", "R2,Bo,A1,2027-06-14,2027-06-16,0,,yes"]
-  with_bookings(rows, () => {
-    expect run_command("{command} --steps") == run_command(command)
-  })
+  rows = one_gap(guaranteed: "yes")
+  expect run_on(mixed_sites, rows, "--steps") == run_on(mixed_sites, rows)
 }
 
 test "the best single move is found, though it's no part of the unlimited plan" with scenarios {
@@ -665,12 +591,6 @@ test "the best single move is found, though it's no part of the unlimited plan" 
 }
 
 test "half of an exchange isn't offered" with scenarios {
-  rows = [
-    "R1,Ann Lee,A1,2027-06-08,2027-06-13,20,,no",
-    "R2,Bo Diaz,A1,2027-06-14,2027-06-17,20,,no",
-    "R3,Cy Park,A2,2027-06-09,2027-06-14,20,,no",
-    "R4,Di Shah,A2,2027-06-15,2027-06-18,20,,no",
-  ]
   expected = """
     No plan was found within the limits, so the bookings stay as they are.
 
@@ -680,7 +600,7 @@ test "half of an exchange isn't offered" with scenarios {
       2027-06-14  A2
 
     """
-  expect_report(alike_sites, rows, expected, "--max-moves 1")
+  expect_report(alike_sites, exchange, expected, "--max-moves 1")
 }
 
 test "a bad number of moves is refused by its option's name" with scenarios {
@@ -690,9 +610,7 @@ test "a bad number of moves is refused by its option's name" with scenarios {
 }
 
 test "the options work together, among six sites" with scenarios {
-  rows = [
-    "R1,Ann Lee,A1,2027-06-08,2027-06-13,20,,no",
-    "R2,Bo Diaz,A1,2027-06-14,2027-06-17,20,,no",
+  rows = one_gap() + [
     "R3,Cy Park,A2,2027-06-13,2027-06-18,20,,no",
     "R4,Di Shah,A1,2027-06-22,2027-06-24,20,,yes",
     "R5,Ed Novak,A1,2027-06-25,2027-06-27,20,,no",
@@ -729,18 +647,6 @@ test "the options work together, among six sites" with scenarios {
     """
   expect_report_among_six(rows, expected, "--max-moves 2 --move-until 2027-07-10 --steps")
 }
-
-// The plan for these exchanges R2 and R4, and moves R6 in a step of its own.
-const two_steps: List<Text> = [
-  "R1,Ann Lee,A1,2027-06-08,2027-06-13,20,,no",
-  "R2,Bo Diaz,A1,2027-06-14,2027-06-17,20,,no",
-  "R3,Cy Park,A2,2027-06-09,2027-06-14,20,,no",
-  "R4,Di Shah,A2,2027-06-15,2027-06-18,20,,no",
-  "R5,Ed Novak,A1,2027-06-22,2027-06-24,20,,yes",
-  "R6,Flo Okoye,A1,2027-06-25,2027-06-27,20,,no",
-  "R7,Gus Hart,A1,2027-07-02,2027-07-04,20,,yes",
-  "R8,Hal Ito,A1,2027-07-05,2027-07-07,20,,yes",
-]
 
 // The plan for these moves R2.
 const three_stays: List<Text> = [
@@ -883,32 +789,28 @@ test "if there was no plan anyway, the report is as before" with scenarios {
 }
 
 test "one refusal stops an exchange, whichever party it's from" with scenarios {
-  with_bookings(two_steps, () => {
-    both = run_command("{command} --refused R2 --refused R4")
-    expect both.stdout.starts_with("Moving 1 party takes the one-night gaps from 4 to 3.")
+  both = run_on(mixed_sites, two_steps, "--refused R2 --refused R4")
+  expect both.stdout.starts_with("Moving 1 party takes the one-night gaps from 4 to 3.")
 
-    (id, partner) = each(
-      ("R2", "R4           2027-06-15  2027-06-18  A2        Di Shah"),
-      ("R4", "R2           2027-06-14  2027-06-17  A1        Bo Diaz"),
-    )
+  (id, partner) = each(
+    ("R2", "R4           2027-06-15  2027-06-18  A2        Di Shah"),
+    ("R4", "R2           2027-06-14  2027-06-17  A1        Bo Diaz"),
+  )
 
-    called_off = """
-      Moves called off by others' refusals (1):
-        Reservation  Arrive      Depart      Stays on  Guest
-        {partner}
-      """
-    expect run_command("{command} --refused {id}")
-      == CommandResult { stdout: both.stdout.replace("to 3.\n", "to 3.\n\n{called_off}\n") }
-  })
+  called_off = """
+    Moves called off by others' refusals (1):
+      Reservation  Arrive      Depart      Stays on  Guest
+      {partner}
+    """
+  expect run_on(mixed_sites, two_steps, "--refused {id}")
+    == CommandResult { stdout: both.stdout.replace("to 3.\n", "to 3.\n\n{called_off}\n") }
 }
 
 test "spaces around an id are ignored, in the option and in the file" with scenarios {
   id = each("R 2", " R 2\t", "R 2\u{a0}")
   given = each("R 2", "  R 2 ", "\u{a0}R 2")
-  rows = ["R1,Ann,A1,2027-06-09,2027-06-13,0,,no", "{id},Bo,A1,2027-06-14,2027-06-16,0,,no"]
-  with_bookings(rows, () => {
-    expect run_command("{command} --refused '{given}'").stdout.starts_with("No moves are left")
-  })
+  expect run_on(mixed_sites, one_gap(id), "--refused '{given}'").stdout
+    .starts_with("No moves are left")
 }
 
 fn unknown_id_error(ids: Str) -> CommandResult {
@@ -919,30 +821,24 @@ fn unknown_id_error(ids: Str) -> CommandResult {
 }
 
 test "an id that's unknown, or in the wrong case, is named with its option" with scenarios {
-  with_bookings(two_steps, () => {
-    expect run_command("{command} --refused r6") == unknown_id_error(`"r6"`)
-    expect run_command("{command} --refused ' '") == unknown_id_error(`""`)
-    expect run_command("{command} --refused R2,R4") == unknown_id_error(`"R2,R4"`)
-    expect run_command("{command} --refused \u{1b}9") == unknown_id_error(`"\x1b9"`)
-    expect run_command("{command} --refused X --refused R2 --refused Y --refused X")
-      == unknown_id_error(`"X", "Y"`)
-  })
+  expect run_on(mixed_sites, two_steps, "--refused r6") == unknown_id_error(`"r6"`)
+  expect run_on(mixed_sites, two_steps, "--refused ' '") == unknown_id_error(`""`)
+  expect run_on(mixed_sites, two_steps, "--refused R2,R4") == unknown_id_error(`"R2,R4"`)
+  expect run_on(mixed_sites, two_steps, "--refused \u{1b}9") == unknown_id_error(`"\x1b9"`)
+  expect run_on(mixed_sites, two_steps, "--refused X --refused R2 --refused Y --refused X")
+    == unknown_id_error(`"X", "Y"`)
 }
 
 test "a stay that ends today can be named, but not one that's over, even with no gaps"
     with scenarios {
   rows = ["R1,Ann,A1,2027-06-07,2027-06-09,0,,no", "R2,Bo,A1,2027-06-09,2027-06-10,0,,no"]
-  with_bookings(rows, () => {
-    expect run_command("{command} --refused R2") == run_command(command)
-    expect run_command("{command} --refused R1") == unknown_id_error(`"R1"`)
-  })
+  expect run_on(mixed_sites, rows, "--refused R2") == run_on(mixed_sites, rows)
+  expect run_on(mixed_sites, rows, "--refused R1") == unknown_id_error(`"R1"`)
 }
 
 test "a mistake in a file is reported before an unknown id" with scenarios {
-  with_bookings(["R1,Ann,Z9,2027-06-12,2027-06-14,0,,no"], () => {
-    outcome = run_command("{command} --refused R7")
-    expect outcome.exit_code == 1 and outcome == run_command(command)
-  })
+  outcome = run_on(mixed_sites, lone_stay("Z9"), "--refused R7")
+  expect outcome.exit_code == 1 and outcome == run_on(mixed_sites, lone_stay("Z9"))
 }
 
 test "a move that another's refusal stops is listed before the steps" with scenarios {
@@ -1045,34 +941,32 @@ test "each of a plan's moves is shown, refused or called off, and only one of th
 const guest_warning = "gapcloser: bookings.csv has no column named guest, so a guest who extends a"
   + " stay may be moved partway through it\n"
 
+// Returns a file whose column of names has another heading.
+fn file_headed(heading: Str, rows: [Str]) -> Text {
+  booking_file(rows).replace(",guest,", ",{heading},")
+}
+
 test "a file with no guest column gets a warning, and the same report" with scenarios {
-  with_bookings([], () => {
-    write_file("sites.csv", alike_sites)
-    write_file(
-      "bookings.csv",
-      """
-        id,site,arrive,depart,vehicle_length,hookups,guaranteed,guest_name
-        R1,A1,2027-06-08,2027-06-13,20,,no,Ann Lee
-        R2,A1,2027-06-13,2027-06-15,20,,no,Ann Lee
-        R3,A1,2027-06-16,2027-06-18,20,,yes,Bo Diaz
-        """,
-    )
-    expect run_command(command) == CommandResult {
-      stdout: """
-        Moving 1 party takes the one-night gaps from 1 to 0.
+  bookings = """
+    id,site,arrive,depart,vehicle_length,hookups,guaranteed,guest_name
+    R1,A1,2027-06-08,2027-06-13,20,,no,Ann Lee
+    R2,A1,2027-06-13,2027-06-15,20,,no,Ann Lee
+    R3,A1,2027-06-16,2027-06-18,20,,yes,Bo Diaz
+    """
+  expected = """
+    Moving 1 party takes the one-night gaps from 1 to 0.
 
-        Moves, to be made all together (1):
-          Reservation  Arrive      Depart      From  To  Guest
-          R2           2027-06-13  2027-06-15  A1    A2
+    Moves, to be made all together (1):
+      Reservation  Arrive      Depart      From  To  Guest
+      R2           2027-06-13  2027-06-15  A1    A2
 
-        Gaps closed (1):
-          Night       Site
-          2027-06-15  A1
+    Gaps closed (1):
+      Night       Site
+      2027-06-15  A1
 
-        """,
-      stderr: guest_warning,
-    }
-  })
+    """
+  expect run_on_files(alike_sites, bookings)
+    == CommandResult { stdout: expected, stderr: guest_warning }
 }
 
 test "every report either heeds the guests' names, or warns that it can't" with scenarios {
@@ -1086,38 +980,25 @@ test "every report either heeds the guests' names, or warns that it can't" with 
     ("", false),
   )
 
-  extended_stay = [
-    "R1,Ann Lee,A1,2027-06-08,2027-06-13,20,,no",
-    "R2,Ann Lee,A1,2027-06-13,2027-06-15,20,,no",
-    "R3,Bo Diaz,A1,2027-06-16,2027-06-18,20,,yes",
-  ]
   (row_count, options) =
     each((0, ""), (2, ""), (3, ""), (3, "--steps"), (3, "--max-moves 0"), (3, "--refused R2"))
-  rows = extended_stay[..row_count].join("\n")
-  with_bookings([], () => {
-    write_file("bookings.csv", header.replace(",guest,", ",{heading},") + rows)
-    outcome = run_command("{command} {options}")
-    if is_read {
-      expect outcome.exit_code == 0 and outcome.stderr == "" and not outcome.stdout.contains("R2")
-      return
-    }
+  named = extended_stay("Ann Lee", "Ann Lee")[..row_count]
+  outcome = run_on_files(mixed_sites, file_headed(heading, named), options)
+  if is_read {
+    expect outcome.exit_code == 0 and outcome.stderr == "" and not outcome.stdout.contains("R2")
+    return
+  }
 
-    // Apart from the warning, it's as if every name were blank.
-    write_file("bookings.csv", header + rows.replace("Ann Lee", "").replace("Bo Diaz", ""))
-    expect outcome == CommandResult { ..run_command("{command} {options}"), stderr: guest_warning }
-  })
+  // Apart from the warning, it's as if every name were blank.
+  unnamed = extended_stay("", "", "")[..row_count]
+  expect outcome == CommandResult { ..run_on(mixed_sites, unnamed, options), stderr: guest_warning }
 }
 
 test "a run that has no report has no warning about guests" with scenarios {
   (site, options, exit_code) = each(("Z9", "", 1), ("A1", "--refused R7", 2))
-  row = "R1,Ann,{site},2027-06-12,2027-06-14,0,,no"
-  with_bookings([row], () => {
-    outcome = run_command("{command} {options}")
-    expect outcome.exit_code == exit_code
-
-    write_file("bookings.csv", header.replace(",guest,", ",name,") + row)
-    expect run_command("{command} {options}") == outcome
-  })
+  outcome = run_on(mixed_sites, lone_stay(site), options)
+  expect outcome.exit_code == exit_code
+  expect run_on_files(mixed_sites, file_headed("name", lone_stay(site)), options) == outcome
 }
 
 test "empty tent sites don't spoil a limited plan" with scenarios {
