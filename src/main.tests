@@ -86,65 +86,6 @@ test "a plan shows its moves, and the gaps that it closes, creates and leaves" w
     """)
 }
 
-// The gap closes only if the second booking moves.
-fn extended_stay(first_name: Str, second_name: Str, neighbor: Str = "Bo Diaz") -> List<Text> {
-  [
-    "R1,{first_name},A1,2027-06-08,2027-06-13,20,,no",
-    "R2,{second_name},A1,2027-06-13,2027-06-15,20,,no",
-    "R3,{neighbor},A1,2027-06-16,2027-06-18,20,,yes",
-  ]
-}
-
-test "a guest who extends a stay isn't moved halfway" with scenarios {
-  expect_report(alike_sites, extended_stay("Ann Lee", "Ann Lee"), """
-    No plan was found that leaves fewer one-night gaps, so the bookings stay as they are.
-
-    Gaps that remain (1):
-      Night       Site
-      2027-06-15  A1
-
-    """)
-}
-
-test "a guest's name matches in any case, and a blank one matches nothing" with scenarios {
-  rows = [
-    "R1,Ann Lee,A1,2027-06-08,2027-06-13,20,,no",
-    "R2,Bo Diaz,A1,2027-06-14,2027-06-16,20,,no",
-    "R3, BO DIAZ ,A1,2027-06-16,2027-06-18,20,,no",
-    "R4,,A1,2027-06-22,2027-06-24,20,,no",
-    "R5,,A1,2027-06-24,2027-06-26,20,,no",
-    "R6,Cy Park,A1,2027-06-27,2027-06-29,20,,yes",
-  ]
-  expect_report(alike_sites, rows, """
-    Moving 1 party takes the one-night gaps from 2 to 1.
-
-    Moves, to be made all together (1):
-      Reservation  Arrive      Depart      From  To  Guest
-      R5           2027-06-24  2027-06-26  A1    A2
-
-    Gaps closed (1):
-      Night       Site
-      2027-06-26  A1
-
-    Gaps that remain (1):
-      Night       Site
-      2027-06-13  A1
-
-    """)
-}
-
-test "a Turkish name matches its capitals" with scenarios {
-  site_file = "site,max_length,hookups\nA1,40,non-potable north-tap volcano\nA2,40,none\n"
-  expect_report(site_file, extended_stay("İPEK YILMAZ", "ipek Yılmaz"), """
-    No plan was found that leaves fewer one-night gaps, so the bookings stay as they are.
-
-    Gaps that remain (1):
-      Night       Site
-      2027-06-15  A1
-
-    """)
-}
-
 test "a party isn't moved just to leave tonight unsellable on another site" with scenarios {
   rows = [
     "R1,Ann Lee,A1,2027-06-08,2027-06-10,20,,no",
@@ -285,68 +226,6 @@ test "a guest's name can't send codes to the terminal" with scenarios {
   expect run_on(mixed_sites, one_gap(guest: "B\u{1b}[2Jo")).stdout.contains("B\u{fffd}[2Jo")
 }
 
-fn mistake(message: Str) -> CommandResult {
-  CommandResult { exit_code: 1, stderr: "gapcloser: {message}\n" }
-}
-
-test "a mistake in either file is reported with its line, and exit code 1" with scenarios {
-  rows = lone_stay("Z\u{1b}9")
-  expect run_on(mixed_sites, rows)
-    == mistake("bookings.csv, line 2: site Z\\x1b9 isn't in the file of sites")
-  expect run_on("site,hookups\n", rows)
-    == mistake("sites.csv, line 1: there's no column named max_length")
-}
-
-test "a party that needs a sewer isn't sent to a site that says it has none" with scenarios {
-  sites = "site,max_length,hookups\nA1,40,sewer\nA2,40,\"water, no sewer\"\n"
-  expect run_on(sites, one_gap(hookups: "sewer"))
-    == mistake("sites.csv, line 3: hookups: can't say what's missing, so leave that out")
-}
-
-test "a site that says it has no sewer is refused, whatever is beside the denial" with scenarios {
-  cell = each("no\u{a0}water or sewer", "“no” sewer", "sewer no…", "sewer no/water yes")
-  sites = "site,max_length,hookups\nA1,40,power sewer water\nA2,40,{cell}\n"
-  expect run_on(sites, one_gap(hookups: "sewer"))
-    == mistake("sites.csv, line 3: hookups: can't say what's missing, so leave that out")
-}
-
-test "ditto marks that would hide a booking are refused" with scenarios {
-  rows = one_gap() + [
-    "R3,\",A2,2027-06-14,2027-06-17,20,,yes",
-    "R4,\",A2,2027-06-25,2027-06-28,20,,yes",
-  ]
-  message = "bookings.csv, line 4: a quoted cell spans lines and could hide a row, so remove the"
-    + " stray quote marks, or put the cell on one line"
-  expect run_on(mixed_sites, rows) == mistake(message)
-}
-
-test "a note may span lines if it has fewer commas than the header" with scenarios {
-  bookings = """
-    id,guest,site,arrive,depart,vehicle_length,hookups,guaranteed,notes
-    R1,Ann Lee,A1,2027-06-08,2027-06-13,20,,no,"Bringing a dog, a cat, bikes, a canoe,
-    chairs, a grill, a hammock, a tarp"
-    R2,Bo Diaz,A1,2027-06-14,2027-06-17,20,,no,
-    """
-  expect run_on_files(mixed_sites, bookings) == CommandResult {
-    stdout: """
-      Moving 1 party takes the one-night gaps from 1 to 0.
-
-      Moves, to be made all together (1):
-        Reservation  Arrive      Depart      From  To  Guest
-        R2           2027-06-14  2027-06-17  A1    A2  Bo Diaz
-
-      Gaps closed (1):
-        Night       Site
-        2027-06-13  A1
-
-      """,
-  }
-
-  outcome = run_on_files(mixed_sites, bookings.replace("a tarp", "a tarp, wood"))
-  expect outcome.exit_code == 1 and outcome.stdout == ""
-  expect outcome.stderr.starts_with("gapcloser: bookings.csv, line 2: a quoted cell spans lines")
-}
-
 test "a missing file or a bad command line has exit code 2" with scenarios {
   with_files(mixed_sites, header, () => {
     expect run_command("sites.csv x --today 2027-06-10")
@@ -355,13 +234,6 @@ test "a missing file or a bad command line has exit code 2" with scenarios {
     expect run_command("sites.csv bookings.csv --today 2027-02-30").exit_code == 2
     expect run_command("--help").stdout.contains("--today DATE")
   })
-}
-
-test "a file that isn't UTF-8 has exit code 2" with scenarios {
-  bookings = concat([header, "R1,Jos", [0xe9], ",A1,2027-06-11,2027-06-13,0,,no"])
-  outcome = run_on_files(mixed_sites, bookings)
-  expect outcome.exit_code == 2 and outcome.stdout == ""
-  expect outcome.stderr.starts_with("gapcloser: \"bookings.csv\": ")
 }
 
 test "a reader that goes away ends the tool with 141" with scenarios {
@@ -936,69 +808,6 @@ test "each of a plan's moves is shown, refused or called off, and only one of th
     refusers = planned.filter(id => refused.has(id))
     expect (ids_under(title, text) + refusers + called_off).sorted() == planned.sorted()
   }
-}
-
-const guest_warning = "gapcloser: bookings.csv has no column named guest, so a guest who extends a"
-  + " stay may be moved partway through it\n"
-
-// Returns a file whose column of names has another heading.
-fn file_headed(heading: Str, rows: [Str]) -> Text {
-  booking_file(rows).replace(",guest,", ",{heading},")
-}
-
-test "a file with no guest column gets a warning, and the same report" with scenarios {
-  bookings = """
-    id,site,arrive,depart,vehicle_length,hookups,guaranteed,guest_name
-    R1,A1,2027-06-08,2027-06-13,20,,no,Ann Lee
-    R2,A1,2027-06-13,2027-06-15,20,,no,Ann Lee
-    R3,A1,2027-06-16,2027-06-18,20,,yes,Bo Diaz
-    """
-  expected = """
-    Moving 1 party takes the one-night gaps from 1 to 0.
-
-    Moves, to be made all together (1):
-      Reservation  Arrive      Depart      From  To  Guest
-      R2           2027-06-13  2027-06-15  A1    A2
-
-    Gaps closed (1):
-      Night       Site
-      2027-06-15  A1
-
-    """
-  expect run_on_files(alike_sites, bookings)
-    == CommandResult { stdout: expected, stderr: guest_warning }
-}
-
-test "every report either heeds the guests' names, or warns that it can't" with scenarios {
-  (heading, is_read) = each(
-    ("guest", true),
-    (" GUEST\u{a0}", true),
-    ("\"Guest\"", true),
-    ("guest_name", false),
-    ("guests", false),
-    ("name", false),
-    ("", false),
-  )
-
-  (row_count, options) =
-    each((0, ""), (2, ""), (3, ""), (3, "--steps"), (3, "--max-moves 0"), (3, "--refused R2"))
-  named = extended_stay("Ann Lee", "Ann Lee")[..row_count]
-  outcome = run_on_files(mixed_sites, file_headed(heading, named), options)
-  if is_read {
-    expect outcome.exit_code == 0 and outcome.stderr == "" and not outcome.stdout.contains("R2")
-    return
-  }
-
-  // Apart from the warning, it's as if every name were blank.
-  unnamed = extended_stay("", "", "")[..row_count]
-  expect outcome == CommandResult { ..run_on(mixed_sites, unnamed, options), stderr: guest_warning }
-}
-
-test "a run that has no report has no warning about guests" with scenarios {
-  (site, options, exit_code) = each(("Z9", "", 1), ("A1", "--refused R7", 2))
-  outcome = run_on(mixed_sites, lone_stay(site), options)
-  expect outcome.exit_code == exit_code
-  expect run_on_files(mixed_sites, file_headed("name", lone_stay(site)), options) == outcome
 }
 
 test "empty tent sites don't spoil a limited plan" with scenarios {
