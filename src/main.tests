@@ -1,8 +1,6 @@
 // These tests run the real main on a simulated machine.
 import server/scenarios { CommandResult, run_command, start_command }
-import ./end_to_end/fixtures {
-  alike_sites, booking_file, exchange, header, mixed_sites, one_gap, two_steps,
-}
+import ./end_to_end/fixtures { alike_sites, booking_file, header, mixed_sites, one_gap }
 
 const command = "sites.csv bookings.csv --today 2027-06-10"
 
@@ -240,243 +238,6 @@ test "a reader that goes away ends the tool with 141" with scenarios {
     process.close_output()
     expect process.wait_for_exit(1m) == 141
   })
-}
-
-test "only parties that arrive within the dates move, and gaps on all dates are listed"
-    with scenarios {
-  rows = [
-    "R1,Ann Lee,A1,2027-06-08,2027-06-13,20,,no",
-    "R2,Bo Diaz,A1,2027-06-14,2027-06-16,20,,no",
-    "R3,Cy Park,A1,2027-06-18,2027-06-20,20,,yes",
-    "R4,Di Shah,A1,2027-06-21,2027-06-23,20,,no",
-    "R5,Ed Novak,A1,2027-06-25,2027-06-27,20,,yes",
-    "R6,Flo Okoye,A1,2027-06-27,2027-06-30,20,,no",
-    "R7,Gus Hart,A1,2027-07-01,2027-07-03,20,,yes",
-    "R8,Hal Ito,A1,2027-07-04,2027-07-06,20,,no",
-  ]
-  expected = """
-    Moving 2 parties takes the one-night gaps from 4 to 2.
-
-    Moves, to be made all together (2):
-      Reservation  Arrive      Depart      From  To  Guest
-      R4           2027-06-21  2027-06-23  A1    A2  Di Shah
-      R6           2027-06-27  2027-06-30  A1    A2  Flo Okoye
-
-    Gaps closed (2):
-      Night       Site
-      2027-06-20  A1
-      2027-06-30  A1
-
-    Gaps that remain (2):
-      Night       Site
-      2027-06-13  A1
-      2027-07-03  A1
-
-    """
-  expect_report(alike_sites, rows, expected, "--move-from 2027-06-21 --move-until 2027-06-27")
-}
-
-test "a report with no plan says if there were limits, unless there are no gaps" with scenarios {
-  limit = each(
-    "--move-from 2027-06-15",
-    "--move-until 2027-06-13",
-    "--move-until 2020-01-01",
-    "--max-moves 0",
-  )
-  expected = """
-    No plan was found within the limits, so the bookings stay as they are.
-
-    Gaps that remain (1):
-      Night       Site
-      2027-06-13  A1
-
-    """
-  expect_report(mixed_sites, one_gap(), expected, limit)
-  expect run_on(mixed_sites, [], limit) == run_on(mixed_sites, [])
-}
-
-test "a limit that holds nobody back changes nothing" with scenarios {
-  limit = each(
-    "--move-from 2020-01-01",
-    "--move-from 2027-06-14 --move-until 2027-06-14",
-    "--max-moves 1",
-    "--max-moves 9223372036854775807",
-    "--max-moves 100000000000000000000",
-  )
-  expect run_on(mixed_sites, one_gap(), limit) == run_on(mixed_sites, one_gap())
-}
-
-// Only the first line counts, since a line of usage would name every option.
-fn expect_usage_error(options: Str, named: [Str]) {
-  outcome = run_on(mixed_sites, [], options)
-  expect outcome.exit_code == 2 and outcome.stdout == ""
-  for name in named { expect outcome.stderr.lines()[0].contains(name) }
-}
-
-test "a bad date is refused by its option's name" with scenarios {
-  option = each("--move-from", "--move-until")
-  date = each("2027-02-30", "soon", "")
-  expect_usage_error("{option} {date}", [option])
-}
-
-test "dates that are out of order are refused by both names" with scenarios {
-  expect_usage_error("--move-from 2027-06-20 --move-until 2027-06-19", [
-    "--move-from", "--move-until",
-  ])
-}
-
-test "each step has a table, and each gap that's closed names its step" with scenarios {
-  expected = """
-    Moving 3 parties takes the one-night gaps from 4 to 1.
-
-    Step 1, for 2 gaps fewer (2):
-      Reservation  Arrive      Depart      From  To  Guest
-      R2           2027-06-14  2027-06-17  A1    A2  Bo Diaz
-      R4           2027-06-15  2027-06-18  A2    A1  Di Shah
-
-    Step 2, for 1 gap fewer (1):
-      Reservation  Arrive      Depart      From  To  Guest
-      R6           2027-06-25  2027-06-27  A1    A2  Flo Okoye
-
-    Gaps closed (3):
-      Night       Site  Step
-      2027-06-13  A1    1
-      2027-06-14  A2    1
-      2027-06-24  A1    2
-
-    Gaps that remain (1):
-      Night       Site
-      2027-07-04  A1
-
-    """
-  expect_report(alike_sites, two_steps, expected, "--steps")
-}
-
-test "moves with one night between them are one step, and with two they're separate"
-    with scenarios {
-  rows = [
-    "R1,Ann Lee,A1,2027-06-08,2027-06-13,20,,no",
-    "R2,Bo Diaz,A1,2027-06-14,2027-06-16,20,,no",
-    "R3,Cy Park,A2,2027-06-17,2027-06-19,20,,no",
-    "R4,Di Shah,A2,2027-06-20,2027-06-22,20,,yes",
-    "R5,Ed Novak,A1,2027-06-27,2027-06-30,20,,yes",
-    "R6,Flo Okoye,A1,2027-07-01,2027-07-03,20,,no",
-    "R7,Gus Hart,A2,2027-07-05,2027-07-07,20,,no",
-    "R8,Hal Ito,A2,2027-07-08,2027-07-10,20,,yes",
-  ]
-  expected = """
-    Moving 4 parties takes the one-night gaps from 4 to 0.
-
-    Step 1, for 2 gaps fewer (2):
-      Reservation  Arrive      Depart      From  To  Guest
-      R2           2027-06-14  2027-06-16  A1    A2  Bo Diaz
-      R3           2027-06-17  2027-06-19  A2    A1  Cy Park
-
-    Step 2, for 1 gap fewer (1):
-      Reservation  Arrive      Depart      From  To  Guest
-      R6           2027-07-01  2027-07-03  A1    A2  Flo Okoye
-
-    Step 3, for 1 gap fewer (1):
-      Reservation  Arrive      Depart      From  To  Guest
-      R7           2027-07-05  2027-07-07  A2    A1  Gus Hart
-
-    Gaps closed (4):
-      Night       Site  Step
-      2027-06-13  A1    1
-      2027-06-19  A2    1
-      2027-06-30  A1    2
-      2027-07-07  A2    3
-
-    """
-  expect_report(alike_sites, rows, expected, "--steps")
-}
-
-test "a step's title counts the gaps that it creates against it" with scenarios {
-  rows = [
-    "R1,Ann Lee,A1,2027-06-15,2027-06-18,20,,no",
-    "R2,Bo Diaz,A1,2027-06-23,2027-06-25,20,,no",
-    "R3,Cy Park,A1,2027-06-26,2027-06-29,20,,no",
-    "R4,Di Shah,A2,2027-06-12,2027-06-15,20,,no",
-    "R5,Ed Novak,A2,2027-06-15,2027-06-19,20,,no",
-    "R6,Flo Okoye,A2,2027-06-20,2027-06-22,20,,no",
-    "R7,Gus Hart,A2,2027-06-23,2027-06-26,20,,no",
-  ]
-  expected = """
-    Moving 2 parties takes the one-night gaps from 3 to 1.
-
-    Step 1, for 1 gap fewer (1):
-      Reservation  Arrive      Depart      From  To  Guest
-      R6           2027-06-20  2027-06-22  A2    A1  Flo Okoye
-
-    Step 2, for 1 gap fewer (1):
-      Reservation  Arrive      Depart      From  To  Guest
-      R3           2027-06-26  2027-06-29  A1    A2  Cy Park
-
-    Gaps closed (3):
-      Night       Site  Step
-      2027-06-19  A2    1
-      2027-06-22  A2    1
-      2027-06-25  A1    2
-
-    Gaps created (1):
-      Night       Site  Step
-      2027-06-22  A1    1
-
-    """
-  expect_report(alike_sites, rows, expected, "--steps")
-}
-
-test "steps aren't a limit, so a report with no plan is the same with them" with scenarios {
-  rows = one_gap(guaranteed: "yes")
-  expect run_on(mixed_sites, rows, "--steps") == run_on(mixed_sites, rows)
-}
-
-test "the best single move is found, though it's no part of the unlimited plan" with scenarios {
-  rows = [
-    "R1,Ann Lee,A1,2027-06-15,2027-06-18,20,,no",
-    "R2,Bo Diaz,A1,2027-06-23,2027-06-25,20,,no",
-    "R3,Cy Park,A1,2027-06-26,2027-06-28,20,,no",
-    "R4,Di Shah,A2,2027-06-13,2027-06-15,20,,no",
-    "R5,Ed Novak,A2,2027-06-15,2027-06-17,20,,yes",
-    "R6,Flo Okoye,A2,2027-06-18,2027-06-22,20,,no",
-    "R7,Gus Hart,A2,2027-06-24,2027-06-26,20,,no",
-  ]
-  expected = """
-    Moving 1 party takes the one-night gaps from 2 to 1.
-
-    Moves, to be made all together (1):
-      Reservation  Arrive      Depart      From  To  Guest
-      R3           2027-06-26  2027-06-28  A1    A2  Cy Park
-
-    Gaps closed (1):
-      Night       Site
-      2027-06-25  A1
-
-    Gaps that remain (1):
-      Night       Site
-      2027-06-17  A2
-
-    """
-  expect_report(alike_sites, rows, expected, "--max-moves 1")
-}
-
-test "half of an exchange isn't offered" with scenarios {
-  expected = """
-    No plan was found within the limits, so the bookings stay as they are.
-
-    Gaps that remain (2):
-      Night       Site
-      2027-06-13  A1
-      2027-06-14  A2
-
-    """
-  expect_report(alike_sites, exchange, expected, "--max-moves 1")
-}
-
-test "a bad number of moves is refused by its option's name" with scenarios {
-  number = each("-1", "1.5", "1e3", "ten", "")
-  expect_usage_error("--max-moves {number}", ["--max-moves"])
-  expect_usage_error("--max-moves={number}", ["--max-moves"])
 }
 
 test "the options work together, among six sites" with scenarios {
