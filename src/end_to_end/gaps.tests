@@ -27,18 +27,18 @@ test "gaps that can't be closed are listed by date" with scenarios {
 
 test "a plan shows its moves, and the gaps that it closes, creates and leaves" with scenarios {
   rows = [
-    "R1,Ann,A1,2027-06-09,2027-06-13,35,sewer,no",
-    "R2,Bo,A1,2027-06-14,2027-06-16,20,power,no",
-    "R3,Cy,A1,2027-06-17,2027-06-19,35,,no",
-    "R4,Di,A1,2027-06-20,2027-06-22,20,sewer,no",
-    "R5,Ed,A2,2027-06-17,2027-06-20,20,,yes",
+    "R1,Ann Lee,A1,2027-06-09,2027-06-13,35,sewer,no",
+    "R2,Bo Diaz,A1,2027-06-14,2027-06-16,20,power,no",
+    "R3,Cy Park,A1,2027-06-17,2027-06-19,35,,no",
+    "R4,Di Shah,A1,2027-06-20,2027-06-22,20,sewer,no",
+    "R5,Ed Novak,A2,2027-06-17,2027-06-20,20,,yes",
   ]
   expect_report(mixed_sites, rows, """
     Moving 1 party takes the one-night gaps from 3 to 2.
 
     Moves, to be made all together (1):
       Reservation  Arrive      Depart      From  To  Guest
-      R2           2027-06-14  2027-06-16  A1    A2  Bo
+      R2           2027-06-14  2027-06-16  A1    A2  Bo Diaz
 
     Gaps closed (2):
       Night       Site
@@ -52,6 +52,26 @@ test "a plan shows its moves, and the gaps that it closes, creates and leaves" w
     Gaps that remain (1):
       Night       Site
       2027-06-19  A1
+
+    """)
+}
+
+test "a one-night stay fills a gap between parties that can't move" with scenarios {
+  rows = [
+    "R1,Ann Lee,A1,2027-06-10,2027-06-13,20,,no",
+    "R2,Bo Diaz,A1,2027-06-14,2027-06-17,20,,yes",
+    "R3,Cy Park,A2,2027-06-13,2027-06-14,20,,no",
+  ]
+  expect_report(alike_sites, rows, """
+    Moving 1 party takes the one-night gaps from 1 to 0.
+
+    Moves, to be made all together (1):
+      Reservation  Arrive      Depart      From  To  Guest
+      R3           2027-06-13  2027-06-14  A2    A1  Cy Park
+
+    Gaps closed (1):
+      Night       Site
+      2027-06-13  A1
 
     """)
 }

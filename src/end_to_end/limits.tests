@@ -73,6 +73,45 @@ test "the best single move is found, though it's no part of the unlimited plan" 
   expect_report(alike_sites, rows, expected, "--max-moves 1")
 }
 
+test "a limit goes to the moves that save the most, wherever they are" with scenarios {
+  sites = "site,max_length,hookups\nA,40,water\nB,40,water\n"
+    + "C,30,power\nD,30,power\nE,20,sewer\nF,20,sewer\n"
+  rows = [
+    "R1,Ann Lee,A,2027-06-08,2027-06-13,35,water,no",
+    "R2,Bo Diaz,A,2027-06-14,2027-06-17,35,water,no",
+    "R3,Cy Park,A,2027-06-18,2027-06-20,35,water,yes",
+    "R4,Di Shah,C,2027-06-12,2027-06-14,25,power,yes",
+    "R5,Ed Novak,C,2027-06-15,2027-06-17,25,power,no",
+    "R6,Flo Okoye,E,2027-06-20,2027-06-22,18,sewer,yes",
+    "R7,Gus Hart,E,2027-06-23,2027-06-25,18,sewer,no",
+    "R8,Hal Ito,E,2027-06-26,2027-06-28,18,sewer,yes",
+  ]
+  expected = """
+    Moving 2 parties takes the one-night gaps from 5 to 1.
+
+    Step 1, for 2 gaps fewer (1):
+      Reservation  Arrive      Depart      From  To  Guest
+      R2           2027-06-14  2027-06-17  A     B   Bo Diaz
+
+    Step 2, for 2 gaps fewer (1):
+      Reservation  Arrive      Depart      From  To  Guest
+      R7           2027-06-23  2027-06-25  E     F   Gus Hart
+
+    Gaps closed (4):
+      Night       Site  Step
+      2027-06-13  A     1
+      2027-06-17  A     1
+      2027-06-22  E     2
+      2027-06-25  E     2
+
+    Gaps that remain (1):
+      Night       Site
+      2027-06-14  C
+
+    """
+  expect_report(sites, rows, expected, "--max-moves 2 --steps")
+}
+
 test "half of an exchange isn't offered" with scenarios {
   expected = """
     No plan was found within the limits, so the bookings stay as they are.
@@ -103,6 +142,16 @@ test "a report with no plan says if there were limits, unless there are no gaps"
     """
   expect_report(mixed_sites, one_gap(), expected, limit)
   expect run_on(mixed_sites, [], limit) == run_on(mixed_sites, [])
+}
+
+test "two empty nights and a past stay make no gap, even with no moves allowed" with scenarios {
+  rows = [
+    "R1,Ann Lee,A1,2027-06-08,2027-06-12,20,,no",
+    "R2,Bo Diaz,A1,2027-06-14,2027-06-17,20,,no",
+    "R1,Cy Park,Z9,2027-06-01,2027-06-09,20,,no",
+  ]
+  expected = "There are no one-night gaps, so the bookings stay as they are.\n"
+  expect_report("site,max_length,hookups\nA1,40,\n", rows, expected, "--max-moves 0")
 }
 
 test "a limit that holds nobody back changes nothing" with scenarios {

@@ -251,6 +251,10 @@ test "a later refusal can bring back a move that was called off" with scenarios 
 
     """
   expect_report(chain_sites, chain, expected, "--refused R3 --refused R2")
+
+  // It's the same with the rows in another order, and spaces around the ids.
+  rows: List<Text> = [chain[1], chain[0].replace("R2", "R2\u{a0}")]
+  expect_report(chain_sites, rows + chain[2..], expected, "--refused ' R3 ' --refused R2")
 }
 
 test "each of a plan's moves is shown, refused or called off, and only one of those" (seed: u64) {
