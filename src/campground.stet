@@ -1,6 +1,7 @@
 // The sites and the reservations, and the rules about which party may go where.
 import time
 import unicode
+import ./letters { is_accent }
 
 // A date, as a number of days. A night has the number of the day on which it begins.
 pub type Day = time.DayNumber
@@ -57,15 +58,6 @@ pub fn Site.suits(self, party: Reservation) -> Bool {
   claim result == is_suitable(self, party)
 
   @is_long_enough(party) and @missing_hookups(party).is_empty()
-}
-
-pub spec fn is_same_name(one: Str, other: Str) -> Bool {
-  unicode.name_key(one) == unicode.name_key(other)
-}
-
-// An accent that's a character of its own belongs to the letter before it.
-pub fn is_accent(c: Char) -> Bool {
-  unicode.category(c) is :nonspacing_mark | :spacing_mark | :enclosing_mark
 }
 
 const dot_above: Char = '\u{307}'

@@ -3,16 +3,14 @@ import csv
 import time
 import unicode
 import ./calendar
-import ./campground { Day, Length, Reservation, Site, is_accent, is_same_name, is_suitable }
+import ./campground { Day, Length, Reservation, Site, is_suitable }
+import ./hookup_cell { HookupCell, hookups_in }
 import ./sheet { Entry, Problem }
 
 // The failure for a file that can't be used. It lists all that was found, to be mended in one go.
 pub data Rejected { problems: List<Problem> }
 
 type Name = Text where not it.is_blank(), "can't be blank"
-
-// Each word is taken for a hookup, so "no sewer" would be read as having one.
-type HookupCell = Text where not has_denial(it), "can't say what's missing, so leave that out"
 
 // No cell that restricts a move has a default, so a blank length or guarantee is refused.
 data SiteRow { site: Name, max_length: Length, hookups: HookupCell }
@@ -31,62 +29,18 @@ data ReservationRow {
 SiteRow is csv.Csv
 ReservationRow is csv.Csv
 
-const hookup_separators = ascii_set(" \t\r\n,;")
-
-const denying_words: List<Text> = ["no", "not", "none", "without", "w/o"]
-
-// Returns true if the word is in the text with no letter directly before or after it, as "no" is in
-// "no-pets" and "power/no", but not in "volcano".
-fn stands_in(text: Str, word: Str) -> Bool {
-  var follows_letter = false
-  for (at, c) in unicode.char_indices(text) {
-    if not follows_letter and text[at..].strip_prefix(word) is some(rest) {
-      if not (rest.chars.first() is some(next) and unicode.is_letter(next)) { return true }
-    }
-
-    if not is_accent(c) { follows_letter = unicode.is_letter(c) }
-  }
-
-  false
-}
-
-fn count_letters_and_digits(text: Str) -> Int {
-  text.char_list().count(c => unicode.is_letter(c) or unicode.is_digit(c))
-}
-
-// A word that's alone in its cell, such as "none", has nothing to deny.
-fn has_denial(cell: Str) -> Bool {
-  text = unicode.lower_simple(unicode.nfc(cell))
-  denying_words.any(word => {
-    stands_in(text, word) and count_letters_and_digits(text) > count_letters_and_digits(word)
-  })
-}
-
-fn hookups_in(cell: Str) -> List<Text> {
-  // Every word but "none" is a hookup, and none is made up.
-  claim every word in cell.split_in(hookup_separators) {
-    name = unicode.name_key(word)
-    name == "" or name == "none" or result.has(name)
-  }
-
-  claim every name in result {
-    name != ""
-      and name != "none"
-      and any word in cell.split_in(hookup_separators) { unicode.name_key(word) == name }
-  }
-
-  words = cell.split_in(hookup_separators).map(word => unicode.name_key(word))
-  Set.of(words.filter(word => word != "" and word != "none")).into_list()
-}
-
 fn rejection(problems: [Problem]) -> Rejected {
   Rejected { problems: problems.sorted_by(problem => problem.line) }
+}
+
+spec fn is_same_site(one: Str, other: Str) -> Bool {
+  unicode.name_key(one) == unicode.name_key(other)
 }
 
 spec fn are_names_distinct(entries: [Entry<SiteRow>]) -> Bool {
   every second in 0..entries.size {
     every first in 0..second {
-      not is_same_name(entries[first].row.site, entries[second].row.site)
+      not is_same_site(entries[first].row.site, entries[second].row.site)
     }
   }
 }
@@ -179,7 +133,7 @@ spec fn is_reservation_for(row: ReservationRow, sites: [Site], party: Reservatio
   party.id == row.id
     and party.guest == row.guest
     and party.site < sites.size
-    and is_same_name(sites[party.site].name, row.site)
+    and is_same_site(sites[party.site].name, row.site)
     and party.arrive == row.arrive.day_number()
     and party.depart == row.depart.day_number()
     and party.vehicle_length == row.vehicle_length
@@ -189,7 +143,7 @@ spec fn is_reservation_for(row: ReservationRow, sites: [Site], party: Reservatio
 
 spec fn has_suitable_site(row: ReservationRow, sites: [Site]) -> Bool {
   any site in sites {
-    is_same_name(site.name, row.site)
+    is_same_site(site.name, row.site)
       and row.vehicle_length <= site.max_length
       and every hookup in hookups_in(row.hookups) { site.hookups.has(hookup) }
   }
@@ -197,7 +151,7 @@ spec fn has_suitable_site(row: ReservationRow, sites: [Site]) -> Bool {
 
 spec fn are_compatible(one: ReservationRow, other: ReservationRow) -> Bool {
   one.id != other.id
-    and (not is_same_name(one.site, other.site)
+    and (not is_same_site(one.site, other.site)
       or one.depart.day_number() <= other.arrive.day_number()
       or other.depart.day_number() <= one.arrive.day_number())
 }
@@ -240,7 +194,7 @@ pub fn read_reservations(text: Str, sites: [Site], today: Day) -> Bookings {
         any party in result.reservations {
           party.id == entry.row.id
             and party.site < sites.size
-            and is_same_name(sites[party.site].name, entry.row.site)
+            and is_same_site(sites[party.site].name, entry.row.site)
             and calendar.occupies(party, party.site, night)
         }
       }
