@@ -29,6 +29,9 @@ data ReservationRow {
 SiteRow is csv.Csv
 ReservationRow is csv.Csv
 
+// This is the only column that may be left out, and the command warns if it is.
+const guest_column = "guest"
+
 fn rejection(problems: [Problem]) -> Rejected {
   Rejected { problems: problems.sorted_by(problem => problem.line) }
 }
@@ -171,7 +174,7 @@ pub data Bookings { reservations: List<Reservation>, has_guest_column: Bool }
 pub fn read_reservations(text: Str, sites: [Site], today: Day) -> Bookings {
   proved require sites.all_distinct(site => unicode.name_key(site.name))
 
-  spec given = sheet.read<ReservationRow>(text)
+  spec given = sheet.read<ReservationRow>(text, optional: [guest_column])
   spec current = given.entries.filter(entry => entry.row.depart.day_number() >= today)
 
   // The file is refused only if a row can't be read, or the bookings already break a rule.
@@ -208,7 +211,7 @@ pub fn read_reservations(text: Str, sites: [Site], today: Day) -> Bookings {
     }
   }
 
-  var file = sheet.read<ReservationRow>(text)
+  var file = sheet.read<ReservationRow>(text, optional: [guest_column])
   misdated = file.entries.filter(entry => not entry.row.has_a_night()).map(entry => Problem {
     line: entry.line,
     message: "{entry.row.id} has to depart after the day that it arrives",
@@ -220,7 +223,7 @@ pub fn read_reservations(text: Str, sites: [Site], today: Day) -> Bookings {
   (reservations, conflicts) = reservations_for(file.entries, sites)
   problems = file.problems + misdated + conflicts
   if not problems.is_empty() { fail rejection(problems) }
-  Bookings { reservations, has_guest_column: file.columns.has("guest") }
+  Bookings { reservations, has_guest_column: file.columns.has(guest_column) }
 }
 
 fn ReservationRow.has_a_night(self) -> Bool { @arrive.day_number() < @depart.day_number() }

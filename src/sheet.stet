@@ -10,9 +10,6 @@ pub data Entry<Row> { line: Int, row: Row }
 // the file.
 pub data Sheet<Row> { columns: List<Text>, entries: List<Entry<Row>>, problems: List<Problem> }
 
-// Only the guests' names may be left out, and the command warns if they are.
-const cell_options = csv.RecordOptions { allow_missing: ["guest"], trim_cells: true }
-
 spec fn is_filled_in(cells: [List<u8>]) -> Bool {
   any cell in cells {
     not every n in utf8_chars(cell) { is_blank_char(n) }
@@ -24,9 +21,8 @@ spec fn filled_row_count(text: [u8]) -> Int {
   csv.table_of(text, ',').count(cells => is_filled_in(cells))
 }
 
-fn missing_columns<Row: csv.Csv>(names: [Text]) -> List<Text> {
-  csv.column_names<Row>()
-    .filter(column => not names.has(column) and not cell_options.allow_missing.has(column))
+fn missing_columns<Row: csv.Csv>(names: [Text], optional: [Str]) -> List<Text> {
+  csv.column_names<Row>().filter(column => not names.has(column) and not optional.has(column))
 }
 
 fn spans_lines(cell: Str) -> Bool { cell.has('\n') or cell.has('\r') }
@@ -39,11 +35,11 @@ fn may_hide_a_row(cells: [Text], column_count: Size) -> Bool {
 
 // A stray quote in the header may be closed in an earlier column of a row. The rest of that row
 // then counts as more columns, so `may_hide_a_row` can find too few commas.
-fn may_end_in_a_row<Row: csv.Csv>(header: [Text]) -> Bool {
+fn may_end_in_a_row<Row: csv.Csv>(header: [Text], optional: [Str]) -> Bool {
   written = header.join(",")
   [first, second, ..] = written.lines() else return false
-  missing_columns<Row>(first.split(',').map(name => unicode.name_key(name))).is_empty()
-    and second.count(",") >= first.count(",")
+  names = first.split(',').map(name => unicode.name_key(name))
+  missing_columns<Row>(names, optional).is_empty() and second.count(",") >= first.count(",")
 }
 
 fn stray_quotes(line: Int) -> Problem {
@@ -68,12 +64,14 @@ fn explain(text: Str, failure: csv.ParseError) -> Problem {
   Problem { line: failure.line, message: "{failure.kind.message()}" }
 }
 
-pub fn read<Row: csv.Csv + Owned>(text: Str) -> Sheet<Row> {
+// The file needs a column for each of Row's fields, except for those in `optional`.
+pub fn read<Row: csv.Csv + Owned>(text: Str, optional: [Str] = []) -> Sheet<Row> {
   spec below_header = csv.after_records(csv.without_bom(text, true), ',', false, 1)
 
   // No row is passed over in silence, unless it's blank.
   claim if result.problems.is_empty() { result.entries.size == filled_row_count(below_header) }
 
+  cell_options = csv.RecordOptions { allow_missing: optional, trim_cells: true }
   var columns = List<Text>(), entries = List<Entry<Row>>(), problems = List<Problem>()
   {
     var reader = csv.named_reader(text, ',')
@@ -82,10 +80,10 @@ pub fn read<Row: csv.Csv + Owned>(text: Str) -> Sheet<Row> {
       return Sheet { columns, entries, problems: [stray_quotes(header_line)] }
     }
 
-    is_header_doubtful = may_end_in_a_row<Row>(reader.names)
+    is_header_doubtful = may_end_in_a_row<Row>(reader.names, optional)
     reader.rename_columns(name => unicode.name_key(name))
     columns = reader.names
-    for column in missing_columns<Row>(columns) {
+    for column in missing_columns<Row>(columns, optional) {
       problems.push(Problem { line: header_line, message: "there's no column named {column}" })
     }
 
