@@ -220,70 +220,129 @@ pub fn read_reservations(text: Str, sites: [Site], today: Day) -> Bookings {
   prove misdated.is_empty() == every entry in given.entries { entry.row.has_a_night() }
   file.entries.retain(entry => entry.row.has_a_night() and entry.row.depart.day_number() >= today)
   prove if misdated.is_empty() { identical(file.entries, current) }
-  (reservations, conflicts) = reservations_for(file.entries, sites)
-  problems = file.problems + misdated + conflicts
+  var checked = check_bookings(take file.entries, sites)
+  problems = file.problems + misdated + checked.problems
   if not problems.is_empty() { fail rejection(problems) }
-  Bookings { reservations, has_guest_column: file.columns.has(guest_column) }
+  Bookings {
+    reservations: take checked.reservations,
+    has_guest_column: file.columns.has(guest_column),
+  }
 }
 
 fn ReservationRow.has_a_night(self) -> Bool { @arrive.day_number() < @depart.day_number() }
 
-fn reservations_for(
+// The reservations that some rows make, the line that each came from, and what's wrong.
+data Checked { reservations: List<Reservation>, lines: List<Int>, problems: List<Problem> }
+
+// Each row has become a reservation, on a site that suits it.
+spec fn are_reservations_for(
   entries: [Entry<ReservationRow>],
   sites: [Site],
-) -> (List<Reservation>, List<Problem>) {
+  reservations: [Reservation],
+) -> Bool {
+  reservations.size == entries.size and every at, party in reservations {
+    is_reservation_for(entries[at].row, sites, party) and is_suitable(sites[party.site], party)
+  }
+}
+
+// A row with a repeated id or an unknown site is left out of the later checks.
+fn check_bookings(take entries: List<Entry<ReservationRow>>, sites: [Site]) -> Checked {
   proved require sites.all_distinct(site => unicode.name_key(site.name))
   proved require every entry in entries { entry.row.has_a_night() }
-  claim result.1.is_empty() == are_sound(entries, sites)
-  claim if result.1.is_empty() {
-    result.0.size == entries.size
-      and calendar.is_never_double_booked(result.0)
-      and every at, party in result.0 {
-        is_reservation_for(entries[at].row, sites, party) and is_suitable(sites[party.site], party)
-      }
+  claim result.problems.is_empty() == are_sound(entries, sites)
+  claim if result.problems.is_empty() {
+    are_reservations_for(entries, sites, result.reservations)
+      and calendar.is_never_double_booked(result.reservations)
   }
 
-  var site_positions = Map<Text, Size>()
-  for at, site in sites {
-    invariant every index in 0..at {
-      site_positions.get(unicode.name_key(sites[index].name)) == index
-    }
+  spec given = entries
+  repeats = remove_repeated_ids(edit entries)
+  var checked = put_on_sites(entries, sites)
+  checked.problems += repeats + double_bookings(checked.reservations, checked.lines, sites)
 
-    invariant every key, index in site_positions {
-      index < at and unicode.name_key(sites[index].name) == key
+  prove if checked.problems.is_empty() {
+    every second in 0..given.size {
+      every first in 0..second { are_compatible(given[first].row, given[second].row) }
     }
-
-    site_positions[unicode.name_key(site.name)] = at
+  } by {
+    calendar.stays_are_apart(checked.reservations)
   }
 
-  var reservations = List<Reservation>(), lines = List<Int>(), lines_by_id = Map<Text, Int>()
-  var problems = List<Problem>()
-  for at, Entry { line, row } in entries {
-    invariant every earlier in 0..at { lines_by_id.has(entries[earlier].row.id) }
+  checked
+}
+
+spec fn are_ids_distinct(entries: [Entry<ReservationRow>]) -> Bool {
+  every second in 0..entries.size {
+    every first in 0..second { entries[first].row.id != entries[second].row.id }
+  }
+}
+
+// Keeps the first row that has each id, and returns a problem for each other row.
+fn remove_repeated_ids(edit entries: List<Entry<ReservationRow>>) -> List<Problem> {
+  claim result.is_empty() == are_ids_distinct(old entries)
+  claim if result.is_empty() { identical(entries, old entries) }
+  claim every entry in entries { (old entries).has(entry) }
+
+  spec given = entries
+  all = replace(edit entries, [])
+  var problems = List<Problem>(), lines_by_id = Map<Text, Int>()
+  for at, entry in take all {
+    invariant every earlier in 0..at { lines_by_id.has(given[earlier].row.id) }
     invariant every id, _ in lines_by_id {
-      any earlier in 0..at { entries[earlier].row.id == id }
+      any earlier in 0..at { given[earlier].row.id == id }
     }
 
-    invariant if are_sound(entries, sites) { problems.is_empty() }
-    invariant if problems.is_empty() {
-      reservations.size == at and every index, party in reservations {
-        is_reservation_for(entries[index].row, sites, party)
-          and is_suitable(sites[party.site], party)
-          and every earlier in 0..index { entries[earlier].row.id != party.id }
-      }
-    }
+    invariant problems.is_empty() == are_ids_distinct(given[..at])
+    invariant if problems.is_empty() { identical(entries, given[..at]) }
+    invariant every kept in entries { given.has(kept) }
 
-    if lines_by_id.get(row.id) is some(first_line) {
-      problems.push(Problem {
-        line,
-        message: "reservation {row.id} is already on line {first_line}",
-      })
-
+    if lines_by_id.get(entry.row.id) is some(first_line) {
+      message = "reservation {entry.row.id} is already on line {first_line}"
+      problems.push(Problem { line: entry.line, message })
       continue
     }
 
-    lines_by_id[row.id] = line
-    site = site_positions.get(unicode.name_key(row.site)) else {
+    lines_by_id[entry.row.id] = entry.line
+    entries.push(entry)
+  }
+
+  problems
+}
+
+// Returns each site's position, by the key of its name.
+fn site_positions(sites: [Site]) -> Map<Text, Size> {
+  proved require sites.all_distinct(site => unicode.name_key(site.name))
+  claim every at, site in sites { result.get(unicode.name_key(site.name)) == at }
+  claim every key, at in result { at < sites.size and unicode.name_key(sites[at].name) == key }
+
+  var positions = Map<Text, Size>()
+  for at, site in sites {
+    invariant every index in 0..at { positions.get(unicode.name_key(sites[index].name)) == index }
+    invariant every key, index in positions {
+      index < at and unicode.name_key(sites[index].name) == key
+    }
+
+    positions[unicode.name_key(site.name)] = at
+  }
+
+  positions
+}
+
+// Finds the site that each row names, and checks that it suits the party.
+fn put_on_sites(entries: [Entry<ReservationRow>], sites: [Site]) -> Checked {
+  proved require sites.all_distinct(site => unicode.name_key(site.name))
+  proved require every entry in entries { entry.row.has_a_night() }
+  claim result.problems.is_empty() == every entry in entries { has_suitable_site(entry.row, sites) }
+  claim if result.problems.is_empty() { are_reservations_for(entries, sites, result.reservations) }
+
+  positions = site_positions(sites)
+  var reservations = List<Reservation>(), lines = List<Int>(), problems = List<Problem>()
+  for at, Entry { line, row } in entries {
+    invariant problems.is_empty()
+      == every earlier in 0..at { has_suitable_site(entries[earlier].row, sites) }
+    invariant if problems.is_empty() { are_reservations_for(entries[..at], sites, reservations) }
+
+    site = positions.get(unicode.name_key(row.site)) else {
       problems.push(Problem { line, message: "site {row.site} isn't in the file of sites" })
       continue
     }
@@ -294,7 +353,13 @@ fn reservations_for(
     lines.push(line)
   }
 
-  problems.extend(calendar.clashes(reservations).map(clash => {
+  Checked { reservations, lines, problems }
+}
+
+fn double_bookings(reservations: [Reservation], lines: [Int], sites: [Site]) -> List<Problem> {
+  claim result.is_empty() == calendar.is_never_double_booked(reservations)
+
+  calendar.clashes(reservations).map(clash => {
     first = reservations[clash.first]
     second = reservations[clash.second]
     night = time.Date.from_day_number(max(first.arrive, second.arrive))
@@ -302,15 +367,5 @@ fn reservations_for(
       line: lines[clash.second],
       message: "{second.id} and {first.id} both have site {sites[first.site].name} on {night}",
     }
-  }))
-
-  prove if problems.is_empty() {
-    every second in 0..entries.size {
-      every first in 0..second { are_compatible(entries[first].row, entries[second].row) }
-    }
-  } by {
-    calendar.stays_are_apart(reservations)
-  }
-
-  (reservations, problems)
+  })
 }
