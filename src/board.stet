@@ -1,4 +1,5 @@
-// The search's working copy of the bookings, which it improves a few sites at a time.
+// A working copy of the bookings, on which parties can be moved. The search builds a plan on it,
+// and limits and refusals take moves back out.
 import ./arrange { Lane, leaves_gap, long_ago, max_lanes }
 import ./campground { Campground, Day, Length, Reservation }
 import ./steps
@@ -7,6 +8,12 @@ import ./steps
 pub data Window { from: Int, to: Int }
 
 pub fn Window.widened(self, days: Int) -> Window { Window { from: @from - days, to: @to + days } }
+
+// How many nights to look beyond a stay: one for a gap beside it, and one for the party on the far
+// side of that gap.
+const gap_reach = 2
+
+fn Window.surroundings(self) -> Window { @widened(gap_reach) }
 
 pub fn Window.covering(self, other: Window) -> Window {
   Window { from: min(@from, other.from), to: max(@to, other.to) }
@@ -75,6 +82,11 @@ fn Board.span(self, site: Size, window: Window) -> (Size, Size) {
 pub fn Board.occupants(self, site: Size, window: Window) -> [Size] {
   (start, end) = @span(site, window)
   @parties_on[site][start..end]
+}
+
+// Returns the parties on the site whose stays overlap this party's, or are at most a night from it.
+pub fn Board.neighbors(self, party: Size, site: Size) -> [Size] {
+  @occupants(site, @dates(party).surroundings())
 }
 
 // Returns true if there's a gap before one of a site's parties, which are in order of arrival.
@@ -164,8 +176,7 @@ pub fn Board.rearrange(
 ) -> ignorable Bool {
   require sites.size <= max_lanes
 
-  // A party that's one night outside the window can still be on the far side of a gap.
-  surroundings = window.widened(2)
+  surroundings = window.surroundings()
   var parties = List<Size>(), old_cost = 0
   for site in sites {
     occupants = @occupants(site, surroundings)
@@ -220,7 +231,7 @@ fn Board.replace_occupants(edit self, site: Size, window: Window, parties: [Size
 pub fn Board.gaps_added(self, party: Size, site: Size, leaving: Size? = none) -> Int? {
   booking = @booking(party)
   var empty_from = long_ago, next_arrival: Day? = none
-  for other in @occupants(site, @dates(party).widened(2)) {
+  for other in @neighbors(party, site) {
     if other == party or other == leaving { continue }
     neighbor = @booking(other)
     if neighbor.arrive >= booking.depart {

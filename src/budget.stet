@@ -66,7 +66,7 @@ fn helpful_changes(board: Board, party: Size) -> List<Change> {
     move = Move { party, site }
     if saving_of(board, move) is some(saving) { changes.push(Change(board, [move], saving)) }
 
-    for partner in board.occupants(site, board.dates(party).widened(2)) {
+    for partner in board.neighbors(party, site) {
       in_return = Move { party: partner, site: board.placement[party] }
       own = saving_of(board, move, partner) else continue
       partners = saving_of(board, in_return, party) else continue

@@ -110,7 +110,7 @@ fn trade_with(edit board: Board, party: Size, site: Size, gap_cost: Size) -> Boo
 // separate moves, and only helps if one of them does.
 fn trade_window(board: Board, party: Size, site: Size) -> Window {
   var window = board.dates(party).widened(max_margin_days)
-  for other in board.occupants(site, board.dates(party).widened(2)) {
+  for other in board.neighbors(party, site) {
     // Stretching only over empty nights keeps a long stay from adding to the work.
     in_the_way = board.occupants(board.placement[party], board.dates(other))
     if in_the_way.all(each => each == party) { window = window.covering(board.dates(other)) }
@@ -151,7 +151,7 @@ fn promising_sites(board: Board, first: Size, edit rng: random.Rng) -> List<Size
     }
 
     sites.push(site)
-    involved.extend(board.occupants(site, board.dates(party).widened(2)))
+    involved.extend(board.neighbors(party, site))
   }
 
   // Ties go by the order of the sites, so this lets the search drift among equally good plans.
