@@ -1,9 +1,5 @@
-// Finds the very best series of choices when only so many moves are allowed.
-//
-// The choices form a network, in which each edge adds some gaps and some moves. Keeping the best
-// route from each node for every number of moves would multiply the work by the limit. So this
-// first finds how many gaps a move is worth at the limit. At those prices, the answer costs little
-// more than the cheapest route does, which rules out most nodes.
+// Finds the very best series of choices. They form a network, in which each edge adds some gaps and
+// some moves.
 
 // These are narrow because a long season has millions of them.
 pub data Tally { gaps: i32 = 0, moves: i32 = 0 }
@@ -14,26 +10,76 @@ fn Tally.plus(self, other: Tally) -> Tally {
 
 pub data Edge { choice: u8, to: u32, tally: Tally }
 
-// Nodes are numbered from 0 as they're added, and every edge leads to a later one. Routes go from
-// node 0 to the finish, whose number follows the last node's.
-pub type Network { edges: List<Edge>, first_edges: List<Size> }
-
-pub fn Network.new() -> Network { Network { edges: [], first_edges: [0] } }
-
-pub fn Network.node_count(self) -> Size { @first_edges.size - 1 }
-
-// Adds an edge from the node that's being added.
-pub fn Network.add(edit self, edge: Edge) { @edges.push(edge) }
-
-pub fn Network.end_node(edit self) { @first_edges.push(@edges.size) }
-
-fn Network.edges_from(self, node: Size) -> [Edge] {
-  @edges[@first_edges[node]..@first_edges[node + 1]]
+// Takes in a network, one node at a time. Nodes are numbered from 0 as they're added, and every
+// edge leads to a later one. Routes go from node 0 to the finish, whose number follows the last
+// node's.
+pub trait Builder {
+  add(edit self, edge: Edge)  // Adds an edge from the node that's being added.
+  end_node(edit self)
 }
 
 data Prices { gap: Int, move: Int }
 
 fn Prices.cost(self, tally: Tally) -> Int { @gap * tally.gaps + @move * tally.moves }
+
+// The cheapest way to a node, and the edge that it ends with.
+data Way { cost: Int, previous: u32, choice: u8 }
+
+// With no limit on moves, only the cheapest way to each node needs to be kept. Edges have to reach
+// new nodes in the order of their numbers. Of two ways that cost the same, the first is kept.
+pub type CheapestRoute { prices: Prices, ways: List<Way>, node: u32 }
+
+// A move costs 1.
+pub fn CheapestRoute.new(gap_cost: Size) -> CheapestRoute {
+  start = Way { cost: 0, previous: 0, choice: 0 }
+  CheapestRoute { prices: Prices { gap: gap_cost, move: 1 }, ways: [start], node: 0 }
+}
+
+pub CheapestRoute is Builder {
+  fn add(edit self, edge: Edge) {
+    cost = @ways[@node].cost + @prices.cost(edge.tally)
+    way = Way { cost, previous: @node, choice: edge.choice }
+    if edge.to == @ways.size {
+      @ways.push(way)
+    } else if cost < @ways[edge.to].cost {
+      @ways[edge.to] = way
+    }
+  }
+
+  fn end_node(edit self) { @node += 1 }
+}
+
+// It's none if no route reaches the finish.
+pub fn CheapestRoute.choices(self) -> List<u8>? {
+  var choices = List<u8>(), node = @node
+  while node != 0 {
+    way = try @ways.get(node)
+    choices.push(way.choice)
+    node = way.previous
+  }
+
+  choices.reversed()
+}
+
+// A limit on moves needs the whole network. Keeping the best route from each node for every number
+// of moves would multiply the work by the limit. So `best_choices` first finds how many gaps a move
+// is worth at the limit. At those prices, the answer costs little more than the cheapest route
+// does, which rules out most nodes.
+pub type Network { edges: List<Edge>, first_edges: List<Size> }
+
+pub fn Network.new() -> Network { Network { edges: [], first_edges: [0] } }
+
+pub Network is Builder {
+  fn add(edit self, edge: Edge) { @edges.push(edge) }
+
+  fn end_node(edit self) { @first_edges.push(@edges.size) }
+}
+
+fn Network.node_count(self) -> Size { @first_edges.size - 1 }
+
+fn Network.edges_from(self, node: Size) -> [Edge] {
+  @edges[@first_edges[node]..@first_edges[node + 1]]
+}
 
 // Any real route costs less than this, and there's room to add to it.
 const unreachable = 1 << 62
