@@ -174,56 +174,62 @@ pub fn Board.rearrange(
   gap_cost: Size,
   keeps_ties: Bool = true,
 ) -> ignorable Bool {
+  by_lane = @arranged(sites, window, stays => {
+    arrange.cheapest(stays, @ground.today, gap_cost)
+      else panic("the parties fit where they are now")
+  })
+
+  var saving = 0
+  for lane, site in sites {
+    saving += @cost(site, @occupants(site, window.surroundings()), gap_cost)
+    saving -= @cost(site, by_lane[lane], gap_cost)
+  }
+
+  if saving > 0 or keeps_ties { @adopt(sites, window, by_lane) }
+  saving > 0
+}
+
+// Gives the parties on these sites their best arrangement that has at most this many moves.
+pub fn Board.rearrange_within(edit self, sites: [Size], max_moves: Size) {
+  by_lane =
+    @arranged(sites, all_dates, stays => arrange.best_within(stays, @ground.today, max_moves))
+  @adopt(sites, all_dates, by_lane)
+}
+
+// Returns the parties that each site would have in and around the window, on the lanes that
+// `choose` gives them.
+fn Board.arranged(
+  self,
+  sites: [Size],
+  window: Window,
+  choose: fn([arrange.Stay]) -> List<Lane>,
+) -> List<List<Size>> {
   require sites.size <= max_lanes
 
-  surroundings = window.surroundings()
-  var parties = List<Size>(), old_cost = 0
-  for site in sites {
-    occupants = @occupants(site, surroundings)
-    parties.extend(occupants)
-    old_cost += @cost(site, occupants, gap_cost)
-  }
-
+  var parties = List<Size>()
+  for site in sites { parties.extend(@occupants(site, window.surroundings())) }
   parties.sort_by(party => @booking(party).arrive)
-  stays = parties.map(party => @as_stay(party, sites, window))
-  lanes = arrange.cheapest(stays, @ground.today, gap_cost)
-    else panic("the parties fit where they are now")
 
-  var by_lane = List.filled(sites.size, List<Size>()), new_cost = 0
-  for at, party in parties { by_lane[lanes[at]].push(party) }
-  for lane, site in sites { new_cost += @cost(site, by_lane[lane], gap_cost) }
-
-  if new_cost < old_cost or keeps_ties {
-    for lane, site in sites { @replace_occupants(site, surroundings, by_lane[lane]) }
+  var by_lane = List.filled(sites.size, List<Size>())
+  for at, lane in choose(parties.map(party => @as_stay(party, sites, window))) {
+    by_lane[lane].push(parties[at])
   }
 
-  new_cost < old_cost
+  by_lane
 }
 
-// Gives a whole small campground its best arrangement within the limit.
-pub fn Board.rearrange_within(edit self, max_moves: Size) {
-  require @ground.sites.size <= max_lanes
+// Puts the parties where `arranged` said, for the same sites and window.
+fn Board.adopt(edit self, sites: [Size], window: Window, by_lane: [List<Size>]) {
+  for lane, site in sites {
+    for party in by_lane[lane] { @placement[party] = site }
 
-  sites: List<Size> = List.filled_by(@ground.sites.size, site => site)
-  parties = @parties_on.flat_map(each => each).sorted_by(party => @booking(party).arrive)
-  stays = parties.map(party => @as_stay(party, sites, all_dates))
-  var by_site = List.filled(sites.size, List<Size>())
-  for at, site in arrange.best_within(stays, @ground.today, max_moves) {
-    by_site[site].push(parties[at])
+    (start, end) = @span(site, window.surroundings())
+    edit all = @parties_on[site]
+    later = all.split_off(end)
+    all.truncate(start)
+    all.extend(by_lane[lane])
+    all.extend(later)
   }
-
-  for site in sites { @replace_occupants(site, all_dates, by_site[site]) }
-}
-
-fn Board.replace_occupants(edit self, site: Size, window: Window, parties: [Size]) {
-  for party in parties { @placement[party] = site }
-
-  (start, end) = @span(site, window)
-  edit all = @parties_on[site]
-  later = all.split_off(end)
-  all.truncate(start)
-  all.extend(parties)
-  all.extend(later)
 }
 
 // Returns how many more gaps the site has with the party on it than without, once `leaving` has

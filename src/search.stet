@@ -54,8 +54,9 @@ fn search_all_sites(ground: Campground, tries_per_pass: Size = usual_tries_per_p
   var board = Board(ground)
   gap_cost = ground.reservations.size + 1  // No number of moves costs as much as this.
   if ground.sites.size <= max_lanes {
-    board.rearrange(List.filled_by(ground.sites.size, site => site), all_dates, gap_cost)
-    if exceeded_limit(board) is some(max_moves) { board.rearrange_within(max_moves) }
+    sites: List<Size> = List.filled_by(ground.sites.size, site => site)
+    board.rearrange(sites, all_dates, gap_cost)
+    if exceeded_limit(board) is some(max_moves) { board.rearrange_within(sites, max_moves) }
     return board.placement
   }
 
