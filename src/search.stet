@@ -1,7 +1,6 @@
 // Looks for the placement with the fewest gaps, and among those, the fewest moves.
 //
-// Sites that suit nobody who may move are set aside first, with their bookings, so they can't sway
-// it.
+// Sites that suit nobody who may move are set aside first, so that they can't sway it.
 //
 // A small campground is then solved exactly. In a larger one, the search goes round the trouble
 // spots, which are the parties that are beside a gap or have been moved. For each it picks a few
@@ -14,7 +13,8 @@ import random
 import ./arrange { max_lanes }
 import ./board { Board, Window, all_dates }
 import ./budget
-import ./campground { Campground, Reservation }
+import ./campground { Campground }
+import ./excerpt { Excerpt }
 
 // These trade time for better plans, and were tuned on seasons of 12 to 500 sites.
 const max_passes = 20
@@ -30,36 +30,30 @@ pub fn best_placement(
   ground: Campground,
   tries_per_pass: Size = usual_tries_per_pass,
 ) -> List<Size> {
-  sites = ground.sites_in_play()
-  var positions = Map<Size, Size>()
-  for position, site in sites { positions[site] = position }
-
-  var parties = List<Size>(), reservations = List<Reservation>()
-  for party, booking in ground.reservations {
-    site = positions.get(booking.site) else continue
-    parties.push(party)
-    reservations.push(Reservation { ..booking, site })
-  }
-
-  in_play = Campground { ..ground, sites: sites.map(site => ground.sites[site]), reservations }
-  var placement = ground.reservations.map(booking => booking.site)
-  for at, position in search_all_sites(in_play, tries_per_pass) {
-    placement[parties[at]] = sites[position]
-  }
-
-  placement
+  in_play = Excerpt(ground, ground.sites_in_play())
+  in_play.whole_placement(search_as_given(in_play.ground, tries_per_pass))
 }
 
-fn search_all_sites(ground: Campground, tries_per_pass: Size = usual_tries_per_pass) -> List<Size> {
+// This sets no site aside.
+fn search_as_given(ground: Campground, tries_per_pass: Size = usual_tries_per_pass) -> List<Size> {
   var board = Board(ground)
   gap_cost = ground.reservations.size + 1  // No number of moves costs as much as this.
   if ground.sites.size <= max_lanes {
-    sites: List<Size> = List.filled_by(ground.sites.size, site => site)
-    board.rearrange(sites, all_dates, gap_cost)
-    if exceeded_limit(board) is some(max_moves) { board.rearrange_within(sites, max_moves) }
-    return board.placement
+    solve_exactly(edit board, gap_cost)
+  } else {
+    improve_piecemeal(edit board, gap_cost, tries_per_pass)
   }
 
+  board.placement
+}
+
+fn solve_exactly(edit board: Board, gap_cost: Size) {
+  sites: List<Size> = List.filled_by(board.ground.sites.size, site => site)
+  board.rearrange(sites, all_dates, gap_cost)
+  if exceeded_limit(board) is some(max_moves) { board.rearrange_within(sites, max_moves) }
+}
+
+fn improve_piecemeal(edit board: Board, gap_cost: Size, tries_per_pass: Size) {
   var rng = random.new(1)
   for cost in [opening_gap_cost, gap_cost] {
     for _ in 0..max_passes {
@@ -69,7 +63,6 @@ fn search_all_sites(ground: Campground, tries_per_pass: Size = usual_tries_per_p
 
   while sweep(edit board, gap_cost) or board.drop_useless_steps() {}
   if exceeded_limit(board) is some(max_moves) { budget.cut_down(edit board, max_moves) }
-  board.placement
 }
 
 // Returns the limit on moves, if the board has more than that.

@@ -58,7 +58,7 @@ test "a chain of moves is found among many sites" {
     reservations.push(Reservation { ..stay(site, 4, 6), hookups: ["kind {site}"] })
   }
 
-  expect search_all_sites(Campground { sites, reservations, today: 0 }) == [0, 20, 40, 60]
+  expect search_as_given(Campground { sites, reservations, today: 0 }) == [0, 20, 40, 60]
 }
 
 test "a large campground's plan keeps the rules and closes most gaps" {
@@ -90,7 +90,7 @@ test "no move or exchange would improve the plan, however long the stays" (
 ) {
   ground = samples.ground_with_long_stays(seed, 6 + extra_sites)
   expect_no_move_or_exchange_helps(ground, best_placement(ground, tries_per_pass))
-  expect_no_move_or_exchange_helps(ground, search_all_sites(ground, tries_per_pass))
+  expect_no_move_or_exchange_helps(ground, search_as_given(ground, tries_per_pass))
 }
 
 test "an exchange is found however far the other stay runs, in either direction" {
@@ -105,7 +105,7 @@ test "an exchange is found however far the other stay runs, in either direction"
     [guaranteed(0, 0, 2), stay(0, -3, -1), stay(1, -nights, 0)],
   )
   for edit party in reservations { party.vehicle_length = 20 }
-  expect search_all_sites(Campground { sites, reservations, today: -200_000 }, tries_per_pass: 0)
+  expect search_as_given(Campground { sites, reservations, today: -200_000 }, tries_per_pass: 0)
     == [0, 1, 0]
 }
 
@@ -135,7 +135,7 @@ test "the sweep is repeated until it gains nothing" {
     guaranteed(1, 1, 2),
   ]
 
-  expect search_all_sites(Campground { sites, reservations, today: 0 }, tries_per_pass: 0)
+  expect search_as_given(Campground { sites, reservations, today: 0 }, tries_per_pass: 0)
     == [0, 1, 2, 1]
 }
 
