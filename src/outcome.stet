@@ -70,6 +70,12 @@ pub fn decide(ground: Campground, refused: Set<Text>) -> Outcome {
 
 fn checked_plan(ground: Campground, placement: [Size]) -> Plan? {
   proved require calendar.is_never_double_booked(ground.reservations)
+  claim if result is some(found) {
+    found.moved.all_distinct(at => at) and every at, party in ground.reservations {
+      found.reservations[at].site == placement[at]
+        and found.moved.has(at) == (placement[at] != party.site)
+    }
+  }
 
   plan.offer(ground, placement) catch _ { panic("the proposed plan breaks a rule") }
 }

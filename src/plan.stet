@@ -1,7 +1,7 @@
 // Decides whether a proposal may be offered. The search isn't trusted: it only suggests a site for
 // each reservation, and every rule is checked here.
 import ./calendar { Gap, gap_count, is_gap, is_never_double_booked }
-import ./campground { Campground, Reservation, is_extended_by, is_suitable, may_move }
+import ./campground { Campground, Day, Reservation, is_extended_by, is_suitable, may_move }
 import ./partial { movers_in, only_moving, saving_in }
 import ./steps { Step }
 
@@ -74,102 +74,34 @@ pub fn offer(ground: Campground, placement: [Size]) -> Plan? {
     (result is not none) == (gap_count(after, ground.today) < gap_count(before, ground.today))
   }
 
-  // Every party is still there, and nothing about it changes but its site.
+  // The other claims are about the plan that's offered, and their terms follow this function.
+  // The first is about where the parties end up.
   claim if succeeds and result is some(plan) {
-    plan.reservations.size == before.size and every at, party in plan.reservations {
-      party == Reservation { ..before[at], site: placement[at] }
-    }
+    changes_only_sites(before, placement, plan) and suits_everyone(ground, plan)
   }
 
-  // Every party is on a site that suits it, and has that site to itself.
+  // Only parties that are free to move do so.
   claim if succeeds and result is some(plan) {
-    is_never_double_booked(plan.reservations) and every party in plan.reservations {
-      party.site < ground.sites.size and is_suitable(ground.sites[party.site], party)
-    }
+    keeps_fixed_parties(ground, plan)
+      and keeps_to_the_dates(ground, plan)
+      and keeps_extended_stays(before, plan)
   }
 
-  // A guarantee is kept, and so is the site of anyone who is due by today.
+  // The list of moves has each party whose site changes, once, and keeps to the limit.
   claim if succeeds and result is some(plan) {
-    every at, party in before {
-      if party.is_guaranteed or party.arrive <= ground.today {
-        plan.reservations[at].site == party.site
-      }
-    }
+    plan.moved == movers and if ground.limits.max_moves is some(limit) { plan.moved.size <= limit }
   }
 
-  // Nobody who moves arrives outside the manager's dates.
+  // There are fewer gaps overall, and the lists of them are right.
   claim if succeeds and result is some(plan) {
-    every at, party in before {
-      if plan.reservations[at].site != party.site {
-        (if ground.limits.move_from is some(first) { party.arrive >= first })
-          and (if ground.limits.move_until is some(last) { party.arrive <= last })
-      }
-    }
+    plan.created.size < plan.closed.size
+      and lists_each_gap(ground, plan)
+      and gaps_add_up(before, after, ground.today, plan)
   }
 
-  // A guest's bookings in a row on one site stay there.
+  // The steps can be made or skipped, each by itself.
   claim if succeeds and result is some(plan) {
-    every first, one in before {
-      every second, other in before {
-        if is_extended_by(one, other) {
-          plan.reservations[first].site == one.site and plan.reservations[second].site == one.site
-        }
-      }
-    }
-  }
-
-  // The list of moves has every party whose site changes, and no other.
-  claim if succeeds and result is some(plan) {
-    every at, party in before {
-      plan.moved.has(at) == (plan.reservations[at].site != party.site)
-    }
-  }
-
-  // Nobody is in that list twice, so its size is the number of parties that move.
-  claim if succeeds and result is some(plan) { plan.moved == movers }
-
-  // That's no more than the manager allows.
-  claim if succeeds and result is some(plan) and ground.limits.max_moves is some(limit) {
-    plan.moved.size <= limit
-  }
-
-  // Each gap, before or after, is listed under the right heading, and nothing else is.
-  claim if succeeds and result is some(plan) {
-    every gap: Gap {
-      was_gap = is_gap(before, ground.today, gap)
-      will_be_gap = is_gap(plan.reservations, ground.today, gap)
-      plan.closed.has(gap) == (was_gap and not will_be_gap)
-        and plan.created.has(gap) == (will_be_gap and not was_gap)
-        and plan.remaining.has(gap) == (was_gap and will_be_gap)
-    }
-  }
-
-  // So there are fewer gaps overall.
-  claim if succeeds and result is some(plan) { plan.created.size < plan.closed.size }
-
-  // Those lists add up to the number of gaps before and after.
-  claim if succeeds and result is some(plan) {
-    plan.remaining.size + plan.closed.size == gap_count(before, ground.today)
-      and plan.remaining.size + plan.created.size == gap_count(after, ground.today)
-  }
-
-  // Each move is in exactly one step, once, and each step saves a gap.
-  claim if succeeds and result is some(plan) {
-    (every at in 0..before.size {
-      plan.steps.count(step => step.moved.has(at)) == Int(plan.moved.has(at))
-    }) and every step in plan.steps { step.moved.all_distinct(at => at) and step.saving() >= 1 }
-  }
-
-  // Any choice of steps, with the rest skipped, books no site twice and saves just what they say.
-  claim if succeeds and result is some(plan) {
-    every chosen: List<Size> {
-      if partial.is_choice(plan.steps, chosen) {
-        now = only_moving(before, plan.reservations, movers_in(plan.steps, chosen))
-        is_never_double_booked(now)
-          and gap_count(before, ground.today) - gap_count(now, ground.today)
-            == saving_in(plan.steps, chosen)
-      }
-    }
+    steps_share_the_moves(before, plan) and allows_any_choice_of_steps(ground, plan)
   }
 
   movable = ground.movable()
@@ -223,5 +155,91 @@ pub fn offer(ground: Campground, placement: [Size]) -> Plan? {
     created,
     remaining: old_gaps.intersection(new_gaps),
     steps: split,
+  }
+}
+
+// Every party is still there, and nothing about it changes but its site.
+spec fn changes_only_sites(before: [Reservation], placement: [Size], plan: Plan) -> Bool {
+  plan.reservations.size == before.size
+    and placement.size == before.size
+    and every at, party in plan.reservations {
+      party == Reservation { ..before[at], site: placement[at] }
+    }
+}
+
+// Every party is on a site that suits it, and has that site to itself.
+spec fn suits_everyone(ground: Campground, plan: Plan) -> Bool {
+  is_never_double_booked(plan.reservations) and every party in plan.reservations {
+    party.site < ground.sites.size and is_suitable(ground.sites[party.site], party)
+  }
+}
+
+spec fn stays_put(before: [Reservation], plan: Plan, at: Int) -> Bool {
+  plan.reservations.get(at)?.site == before.get(at)?.site
+}
+
+// A guarantee is kept, and so is the site of anyone who is due by today.
+spec fn keeps_fixed_parties(ground: Campground, plan: Plan) -> Bool {
+  every at, party in ground.reservations {
+    if party.is_guaranteed or party.arrive <= ground.today {
+      stays_put(ground.reservations, plan, at)
+    }
+  }
+}
+
+// Nobody who moves arrives outside the manager's dates.
+spec fn keeps_to_the_dates(ground: Campground, plan: Plan) -> Bool {
+  every at, party in ground.reservations {
+    if not stays_put(ground.reservations, plan, at) {
+      (if ground.limits.move_from is some(first) { party.arrive >= first })
+        and (if ground.limits.move_until is some(last) { party.arrive <= last })
+    }
+  }
+}
+
+// A guest's bookings in a row on one site stay there.
+spec fn keeps_extended_stays(before: [Reservation], plan: Plan) -> Bool {
+  every first, one in before {
+    every second, other in before {
+      if is_extended_by(one, other) {
+        stays_put(before, plan, first) and stays_put(before, plan, second)
+      }
+    }
+  }
+}
+
+// Each gap, before or after, is listed under the right heading, and nothing else is.
+spec fn lists_each_gap(ground: Campground, plan: Plan) -> Bool {
+  every gap: Gap {
+    was_gap = is_gap(ground.reservations, ground.today, gap)
+    will_be_gap = is_gap(plan.reservations, ground.today, gap)
+    plan.closed.has(gap) == (was_gap and not will_be_gap)
+      and plan.created.has(gap) == (will_be_gap and not was_gap)
+      and plan.remaining.has(gap) == (was_gap and will_be_gap)
+  }
+}
+
+// Those lists add up to the number of gaps before and after.
+spec fn gaps_add_up(before: [Reservation], after: [Reservation], today: Day, plan: Plan) -> Bool {
+  plan.remaining.size + plan.closed.size == gap_count(before, today)
+    and plan.remaining.size + plan.created.size == gap_count(after, today)
+}
+
+// Each move is in exactly one step, once, and each step saves a gap.
+spec fn steps_share_the_moves(before: [Reservation], plan: Plan) -> Bool {
+  (every at, _ in before {
+    plan.steps.count(step => step.moved.has(at)) == Int(plan.moved.has(at))
+  }) and every step in plan.steps { step.moved.all_distinct(at => at) and step.saving() >= 1 }
+}
+
+// Any choice of steps, with the rest skipped, books no site twice and saves just what they say.
+spec fn allows_any_choice_of_steps(ground: Campground, plan: Plan) -> Bool {
+  every chosen: List<Size> {
+    if partial.is_choice(plan.steps, chosen) {
+      now = only_moving(ground.reservations, plan.reservations, movers_in(plan.steps, chosen))
+      is_never_double_booked(now)
+        and gap_count(ground.reservations, ground.today) - gap_count(now, ground.today)
+          == saving_in(plan.steps, chosen)
+    }
   }
 }
