@@ -43,8 +43,7 @@ None.
   guests' names, `I`, `ı`, `İ` and `i` aren't all one letter there. Ids are compared with their case.
 - A blank length or guarantee is refused, and never taken for 0 or "no". `y`, `n`, `true`, `false`,
   `t`, `f`, `on`, `off`, `1` and `0` will also do for a guarantee.
-- Hookups are separated by spaces, commas or semicolons, and `none` means none. One doesn't stand in
-  for another, so a site that offers both 30amp and 50amp has to list both.
+- One hookup doesn't stand in for another, so a site that offers both 30amp and 50amp has to list both.
 - In the rule on `no` and the like in a cell of hookups, letters and digits of any alphabet count, and
   an accent is part of its letter, even if it's typed as a separate character.
 
