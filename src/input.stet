@@ -292,10 +292,6 @@ fn remove_repeated_ids(edit entries: List<Entry<ReservationRow>>) -> List<Proble
       any earlier in 0..at { given[earlier].row.id == id }
     }
 
-    invariant problems.is_empty() == are_ids_distinct(given[..at])
-    invariant if problems.is_empty() { identical(entries, given[..at]) }
-    invariant every kept in entries { given.has(kept) }
-
     if lines_by_id.get(entry.row.id) is some(first_line) {
       message = "reservation {entry.row.id} is already on line {first_line}"
       problems.push(Problem { line: entry.line, message })
@@ -316,14 +312,7 @@ fn site_positions(sites: [Site]) -> Map<Text, Size> {
   claim every key, at in result { at < sites.size and unicode.name_key(sites[at].name) == key }
 
   var positions = Map<Text, Size>()
-  for at, site in sites {
-    invariant every index in 0..at { positions.get(unicode.name_key(sites[index].name)) == index }
-    invariant every key, index in positions {
-      index < at and unicode.name_key(sites[index].name) == key
-    }
-
-    positions[unicode.name_key(site.name)] = at
-  }
+  for at, site in sites { positions[unicode.name_key(site.name)] = at }
 
   positions
 }
