@@ -70,6 +70,8 @@ pub fn decide(ground: Campground, refused: Set<Text>) -> Outcome {
 
 fn checked_plan(ground: Campground, placement: [Size]) -> Plan? {
   proved require calendar.is_never_double_booked(ground.reservations)
+
+  // This follows from the claims of `plan.offer`, in the form that the proof of `decide` needs.
   claim if result is some(found) {
     found.moved.all_distinct(at => at) and every at, party in ground.reservations {
       found.reservations[at].site == placement[at]
